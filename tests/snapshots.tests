@@ -1,0 +1,84 @@
+import scrub { IdPlaceholder, Scrubber, TimePlaceholder, id, time }
+import ./history { Event, walk }
+
+type Snapshot = List<Event<IdPlaceholder, TimePlaceholder>>
+
+fn snapshot_of(events: List<Event<Text, Int>>) -> Snapshot {
+  Scrubber<Text, Int>.scrub(events, walk)
+}
+
+test "identifiers are numbered by first appearance, and times by rank" {
+  snapshot = snapshot_of([:started("z", 90), :spawned("z", "a"), :woke(15), :started("a", 90)])
+  expect snapshot
+    == [:started(id(1), time(2)), :spawned(id(1), id(2)), :woke(time(1)), :started(id(2), time(2))]
+}
+
+test "a value with no volatile fields is left as it is" {
+  expect snapshot_of([]).is_empty()
+  expect snapshot_of([:noted("hello")]) == [:noted("hello")]
+}
+
+test "fresh identifiers and other durations don't show" {
+  first = snapshot_of([:started("a", 1), :spawned("a", "b"), :started("b", 2)])
+  expect snapshot_of([:started("b", -500), :spawned("b", "a"), :started("a", 9000)]) == first
+}
+
+test "a wrong reference, a reversed pair of times, a new tie and changed data all show" {
+  right = snapshot_of([:started("a", 1), :started("b", 2), :spawned("a", "b"), :noted("ok")])
+  wrong: List<Event<Text, Int>> = each(
+    [:started("a", 1), :started("b", 2), :spawned("b", "b"), :noted("ok")],
+    [:started("a", 1), :started("b", 2), :spawned("a", "c"), :noted("ok")],
+    [:started("a", 2), :started("b", 1), :spawned("a", "b"), :noted("ok")],
+    [:started("a", 1), :started("b", 1), :spawned("a", "b"), :noted("ok")],
+    [:started("a", 1), :started("b", 2), :spawned("a", "b"), :noted("no")],
+  )
+  expect snapshot_of(wrong) != right
+}
+
+test "text that looks like a placeholder stays text, and prints in quotes" {
+  snapshot = snapshot_of([:started("<id 7>", 5), :noted("<id 1>"), :noted(`"), woke(<time 1>`)])
+  expect "{snapshot}" == `[started(<id 1>, <time 1>), noted("<id 1>"), noted("\"), woke(<time 1>")]`
+}
+
+test "time placeholders compare as their times did" { expect time(2) < time(10) }
+
+test "a NaN is refused, and its field is named" {
+  events: List<Event<Text, F64>> = [:woke(1.0), :noted("x"), :woke(0.0 / 0.0)]
+  expect Scrubber<Text, F64>.scrub(events, walk) fails :unordered_time(2)
+  expect "{scrub.ScrubError.unordered_time(2)}" == "time field 2 is a NaN, so it has no rank"
+}
+
+// These walks aren't generic, so they suit values that aren't either.
+
+fn walk_balances(
+  balances: Map<Text, Int>,
+  edit visit: Scrubber<Text, Int>,
+) -> Map<IdPlaceholder, Int> {
+  Map.of_pairs(balances.map((account, cents) => (visit.id(account), cents)))
+}
+
+test "identifiers can be a Map's keys" {
+  snapshot = Scrubber.scrub(Map<Text, Int>.of_pairs([("z", 5), ("a", 7)]), walk_balances)
+  expect snapshot == Map.of_pairs([(id(1), 5), (id(2), 7)])
+}
+
+data Job { owner: Text, queued_at: Int }
+
+fn walk_first_job_of_each_owner(
+  jobs: List<Job>,
+  edit visit: Scrubber<Text, Int>,
+) -> List<TimePlaceholder> {
+  var owners = Set<IdPlaceholder>(), times = List<TimePlaceholder>()
+  for job in jobs {
+    owner = visit.id(job.owner)
+    if not owners.has(owner) { times.push(visit.time(job.queued_at)) }
+    owners.add(owner)
+  }
+
+  times
+}
+
+test "a walk that chooses its fields by their placeholders is refused" {
+  jobs: List<Job> = [Job { owner: "a", queued_at: 2 }, Job { owner: "a", queued_at: 1 }]
+  expect Scrubber.scrub(jobs, walk_first_job_of_each_owner) fails :unsteady_walk
+}
