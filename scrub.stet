@@ -67,27 +67,40 @@ pub Scrubber<Id, Time> is Visitor {
   }
 }
 
-// Returns the value's snapshot. A time's rank isn't known until every time has been seen, so `walk`
-// runs twice: once to list the fields, and once to replace them.
+// Returns the value's snapshot, comparing identifiers with `==` and times with `<`. A time's rank
+// isn't known until every time has been seen, so `walk` runs twice: once to list the fields, and
+// once to replace them.
 pub fn Scrubber.scrub<Id: Key, Time: Ordered, Value, Snapshot, E>(
   value: Value,
   walk: pure fn(Value, edit Scrubber<Id, Time>) -> Snapshot fails E,
 ) -> Snapshot fails ScrubError | E {
+  Scrubber<Id, Time>.scrub_by(value, walk, original => original, original => original)
+}
+
+// Like `scrub`, with your own equality and order. Two identifiers are the same if their keys are
+// equal, and times are ranked by their keys.
+pub fn Scrubber.scrub_by<Id, Time, Value, Snapshot, IdKey: Key + Copy + Owned, TimeKey: Ordered + Owned, E>(
+  value: Value,
+  walk: pure fn(Value, edit Scrubber<Id, Time>) -> Snapshot fails E,
+  id_key: pure fn(Id) -> IdKey fails E,
+  time_key: pure fn(Time) -> TimeKey fails E,
+) -> Snapshot fails ScrubError | E {
   var listing = Scrubber<Id, Time> { ids: Pass {}, times: Pass {} }
   _ = walk(value, edit listing)
-  ids = listing.ids.visited
-  times = listing.times.visited
-  if times.find_where(key => key != key) is some(at) { fail ScrubError.unordered_time(at + 1) }
+  id_keys = listing.ids.visited.map(id_key)
+  time_keys = listing.times.visited.map(time_key)
+  if time_keys.find_where(key => key != key) is some(at) { fail ScrubError.unordered_time(at + 1) }
 
   var replacing = Scrubber<Id, Time> {
-    ids: Pass { numbers: numbering.by_first_appearance(ids) },
-    times: Pass { numbers: numbering.by_rank(times) },
+    ids: Pass { numbers: numbering.by_first_appearance(id_keys) },
+    times: Pass { numbers: numbering.by_rank(time_keys) },
   }
 
   snapshot = walk(value, edit replacing)
 
   // Numbers are handed out by position, so they're only right if both passes saw the same fields.
-  if replacing.ids.visited != ids or replacing.times.visited != times {
+  if replacing.ids.visited.map(id_key) != id_keys
+      or replacing.times.visited.map(time_key) != time_keys {
     fail ScrubError.unsteady_walk
   }
 
