@@ -55,6 +55,11 @@ ScrubError is Shown {
   }
 }
 
+pub data Scrubbed<Id: Copy + Owned, Time: Copy + Owned, Snapshot> {
+  snapshot: Snapshot,
+  table: Table<Id, Time>,
+}
+
 // The visitor that turns identifiers and times into placeholders. It's unique because the fields
 // that a walk gave to a copy would go unrecorded.
 pub unique type Scrubber<Id: Copy + Owned, Time: Copy + Owned> { ids: Pass<Id>, times: Pass<Time> }
@@ -67,13 +72,13 @@ pub Scrubber<Id, Time> is Visitor {
   }
 }
 
-// Returns the value's snapshot, comparing identifiers with `==` and times with `<`. A time's rank
-// isn't known until every time has been seen, so `walk` runs twice: once to list the fields, and
-// once to replace them.
+// Returns the value's snapshot and its table, comparing identifiers with `==` and times with `<`.
+// A time's rank isn't known until every time has been seen, so `walk` runs twice: once to list the
+// fields, and once to replace them.
 pub fn Scrubber.scrub<Id: Key, Time: Ordered, Value, Snapshot, E>(
   value: Value,
   walk: pure fn(Value, edit Scrubber<Id, Time>) -> Snapshot fails E,
-) -> Snapshot fails ScrubError | E {
+) -> Scrubbed<Id, Time, Snapshot> fails ScrubError | E {
   Scrubber<Id, Time>.scrub_by(value, walk, original => original, original => original)
 }
 
@@ -84,7 +89,7 @@ pub fn Scrubber.scrub_by<Id, Time, Value, Snapshot, IdKey: Key + Copy + Owned, T
   walk: pure fn(Value, edit Scrubber<Id, Time>) -> Snapshot fails E,
   id_key: pure fn(Id) -> IdKey fails E,
   time_key: pure fn(Time) -> TimeKey fails E,
-) -> Snapshot fails ScrubError | E {
+) -> Scrubbed<Id, Time, Snapshot> fails ScrubError | E {
   var listing = Scrubber<Id, Time> { ids: Pass {}, times: Pass {} }
   _ = walk(value, edit listing)
   id_keys = listing.ids.visited.map(id_key)
@@ -104,7 +109,10 @@ pub fn Scrubber.scrub_by<Id, Time, Value, Snapshot, IdKey: Key + Copy + Owned, T
     fail ScrubError.unsteady_walk
   }
 
-  snapshot
+  Scrubbed {
+    snapshot,
+    table: Table { ids: replacing.ids.finish(), times: replacing.times.finish() },
+  }
 }
 
 // One run of a walk over the fields of one kind, with the number to give each if that's known.
@@ -115,4 +123,60 @@ type Pass<Field: Copy + Owned> { visited: List<Field> = [], numbers: List<Number
 fn Pass.visit(edit self, field: Field) -> Number {
   @visited.push(field)
   @numbers.get(@visited.size - 1) else @visited.size
+}
+
+fn Pass.finish(take self) -> Column<Field> { Column { originals: @visited, numbers: @numbers } }
+
+// What a snapshot's placeholders replaced.
+pub type Table<Id: Copy + Owned, Time: Copy + Owned> { ids: Column<Id>, times: Column<Time> }
+
+// The fields of one kind, in the walk's order. It keeps every field and not just one for each
+// number, since fields that share a number may be spelled differently.
+type Column<Field: Copy + Owned> { originals: List<Field>, numbers: List<Number> }
+  where originals.size == numbers.size
+
+// The snapshot's placeholders aren't those that the table was made with, in the same order.
+pub data WrongTable {}
+
+WrongTable is Shown {
+  fn text(self) -> Text { "the snapshot's placeholders don't match the table" }
+}
+
+// The visitor that turns placeholders back into identifiers and times.
+pub unique type Restorer<Id: Copy + Owned, Time: Copy + Owned> {
+  table: read Table<Id, Time>,
+  ids_done: Size = 0,
+  times_done: Size = 0,
+}
+
+pub Restorer<Id, Time> is Visitor {
+  fn id(edit self, placeholder: IdPlaceholder) -> Id fails WrongTable {
+    @table.ids.next(edit @ids_done, placeholder.number)
+  }
+
+  fn time(edit self, placeholder: TimePlaceholder) -> Time fails WrongTable {
+    @table.times.next(edit @times_done, placeholder.number)
+  }
+}
+
+// Returns the value that was scrubbed. `walk` has to visit the fields in the same order as it did
+// then, which it does if it's the same generic function.
+pub fn Table.restore<Id, Time, Snapshot, Value, E>(
+  self,
+  snapshot: Snapshot,
+  walk: fn(Snapshot, edit Restorer<Id, Time>) -> Value fails WrongTable | E,
+) -> Value fails WrongTable | E {
+  var restorer = Restorer { table: self }
+  value = walk(snapshot, edit restorer)
+  if restorer.ids_done != @ids.numbers.size or restorer.times_done != @times.numbers.size {
+    fail WrongTable {}
+  }
+
+  value
+}
+
+fn Column.next(self, edit done: Size, number: Number) -> Field {
+  if @numbers.get(done) != number { fail WrongTable {} }
+  done += 1
+  @originals[done - 1]
 }

@@ -14,8 +14,9 @@ test "identifiers and times are compared by the user's keys" {
     :started("ab", "2027-01-06T10:00:00Z"),
   ]
 
-  snapshot = Scrubber<Text, Text>.scrub_by(events, walk, ignoring_case, instant)
-  expect snapshot == [:started(id(1), time(1)), :started(id(2), time(2)), :started(id(1), time(1))]
+  scrubbed = Scrubber<Text, Text>.scrub_by(events, walk, ignoring_case, instant)
+  expect scrubbed.snapshot
+    == [:started(id(1), time(1)), :started(id(2), time(2)), :started(id(1), time(1))]
 }
 
 test "a key's own failure reaches the caller" {
@@ -32,14 +33,14 @@ test "the fields needn't be comparable themselves" {
     :started(Map.of_pairs([("row", 2), ("shard", 1)]), Tick { round: 1, step: 9 }),
   ]
 
-  snapshot = Scrubber<Map<Text, Int>, Tick>.scrub_by(
+  scrubbed = Scrubber<Map<Text, Int>, Tick>.scrub_by(
     events,
     walk,
     id_key: parts => (parts["shard"], parts["row"]),
     time_key: tick => (tick.round, tick.step),
   )
 
-  expect snapshot == [:started(id(1), time(2)), :started(id(1), time(1))]
+  expect scrubbed.snapshot == [:started(id(1), time(2)), :started(id(1), time(1))]
 }
 
 test "a NaN inside a key is refused" {

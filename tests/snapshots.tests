@@ -4,7 +4,7 @@ import ./history { Event, walk }
 type Snapshot = List<Event<IdPlaceholder, TimePlaceholder>>
 
 fn snapshot_of(events: List<Event<Text, Int>>) -> Snapshot {
-  Scrubber<Text, Int>.scrub(events, walk)
+  Scrubber<Text, Int>.scrub(events, walk).snapshot
 }
 
 test "identifiers are numbered by first appearance, and times by rank" {
@@ -58,7 +58,7 @@ fn walk_balances(
 }
 
 test "identifiers can be a Map's keys" {
-  snapshot = Scrubber.scrub(Map<Text, Int>.of_pairs([("z", 5), ("a", 7)]), walk_balances)
+  snapshot = Scrubber.scrub(Map<Text, Int>.of_pairs([("z", 5), ("a", 7)]), walk_balances).snapshot
   expect snapshot == Map.of_pairs([(id(1), 5), (id(2), 7)])
 }
 

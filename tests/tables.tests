@@ -1,0 +1,36 @@
+import scrub { IdPlaceholder, Scrubber, TimePlaceholder, WrongTable, id, time }
+import ./history { Event, walk }
+
+test "the table restores any history" (events: List<Event<Text, Int>>) {
+  scrubbed = Scrubber<Text, Int>.scrub(events, walk)
+  expect scrubbed.table.restore(scrubbed.snapshot, walk) == events
+}
+
+test "fields that share a placeholder each get their own spelling back" {
+  events: List<Event<Text, Int>> = [
+    :started("AB", 1999),
+    :started("ab", 1000),
+    :spawned("Ab", "aB"),
+  ]
+  scrubbed = Scrubber<Text, Int>.scrub_by(events, walk, name => name.lower_ascii(), ms => ms / 1000)
+  expect scrubbed.snapshot
+    == [:started(id(1), time(1)), :started(id(1), time(1)), :spawned(id(1), id(1))]
+  expect scrubbed.table.restore(scrubbed.snapshot, walk) == events
+}
+
+test "a snapshot with other, extra or missing placeholders is refused" {
+  events: List<Event<Text, Int>> = [:started("a", 9), :spawned("a", "b"), :woke(3)]
+  table = Scrubber<Text, Int>.scrub(events, walk).table
+  other: List<Event<IdPlaceholder, TimePlaceholder>> = each(
+    [:started(id(1), time(2)), :spawned(id(2), id(2)), :woke(time(1))],
+    [:started(id(1), time(2)), :spawned(id(1), id(3)), :woke(time(1))],
+    [:started(id(1), time(1)), :spawned(id(1), id(2)), :woke(time(2))],
+    [:started(id(1), time(2)), :spawned(id(1), id(2)), :woke(time(1)), :woke(time(1))],
+    [:started(id(1), time(2)), :spawned(id(1), id(2)), :started(id(1), time(1))],
+    [:started(id(1), time(2)), :spawned(id(1), id(2))],
+    [:started(id(1), time(2)), :woke(time(1))],
+    [],
+  )
+
+  expect table.restore(other, walk) fails WrongTable {}
+}
