@@ -135,6 +135,25 @@ pub type Table<Id: Copy + Owned, Time: Copy + Owned> { ids: Column<Id>, times: C
 type Column<Field: Copy + Owned> { originals: List<Field>, numbers: List<Number> }
   where originals.size == numbers.size
 
+// Returns what each identifier's placeholder stands for, from <id 1> up, as it was first spelled.
+pub fn Table.identifiers(self) -> Map<IdPlaceholder, Id> { @ids.legend(id) }
+
+// Returns what each time's placeholder stands for, from <time 1> up, as it was first spelled.
+pub fn Table.timestamps(self) -> Map<TimePlaceholder, Time> { @times.legend(time) }
+
+fn Column.legend<Field, Placeholder: Key + Copy>(
+  self,
+  placeholder: fn(Number) -> Placeholder,
+) -> Map<Placeholder, Field> {
+  var legend = Map<Placeholder, Field>()
+  for at in @numbers.sorted_indexes((a, b) => a < b) {
+    key = placeholder(@numbers[at])
+    if not legend.has(key) { legend[key] = @originals[at] }
+  }
+
+  legend
+}
+
 // The snapshot's placeholders aren't those that the table was made with, in the same order.
 pub data WrongTable {}
 

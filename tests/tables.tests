@@ -34,3 +34,12 @@ test "a snapshot with other, extra or missing placeholders is refused" {
 
   expect table.restore(other, walk) fails WrongTable {}
 }
+
+test "the table lists what each placeholder stands for, in order, as it was first spelled" {
+  events: List<Event<Text, Int>> = [:started("Z", 5999), :started("a", 1000), :started("z", 5000)]
+  table =
+    Scrubber<Text, Int>.scrub_by(events, walk, name => name.lower_ascii(), ms => ms / 1000).table
+  expect "{table.identifiers()}" == `Map { <id 1>: "Z", <id 2>: "a" }`
+  expect "{table.timestamps()}" == "Map \{ <time 1>: 1000, <time 2>: 5999 }"
+  expect table.identifiers().get(id(2)) == "a" and table.identifiers().get(id(3)) is none
+}
