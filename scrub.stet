@@ -3,6 +3,7 @@
 
 pub module
 
+import json { Json }
 import ./numbering
 
 pub type Number = numbering.Number
@@ -22,6 +23,10 @@ IdPlaceholder is Shown {
 TimePlaceholder is Shown {
   fn text(self) -> Text { "<time {@number}>" }
 }
+
+// In JSON they're objects, such as {"<id>":1}, since a string would look like an ordinary one.
+IdPlaceholder is Json { number as "<id>" }
+TimePlaceholder is Json { number as "<time>" }
 
 // These two are for writing the snapshot that a test expects.
 pub fn id(number: Number) -> IdPlaceholder { IdPlaceholder { number } }

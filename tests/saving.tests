@@ -1,0 +1,23 @@
+import json { Json }
+import scrub { IdPlaceholder, Scrubber, TimePlaceholder, Visitor }
+
+data Note<Id: Owned, Time: Owned> { id: Id, written_at: Time, text: Text }
+
+Note<Id: Json, Time: Json> is Json
+
+fn walk<V: Visitor>(note: Note<V.Id, V.Time>, edit visit: V) -> Note<V.NewId, V.NewTime> {
+  Note { id: visit.id(note.id), written_at: visit.time(note.written_at), text: note.text }
+}
+
+test "a snapshot can be saved as JSON, read back and restored" {
+  note = Note<Text, Int> { id: "n-81", written_at: 1700, text: "<id 1>" }
+  scrubbed = Scrubber<Text, Int>.scrub(note, walk)
+  saved = json.encode(scrubbed.snapshot)
+  expect saved == `{"id":{"<id>":1},"written_at":{"<time>":1},"text":"<id 1>"}`
+  expect scrubbed.table.restore(json.decode<Note<IdPlaceholder, TimePlaceholder>>(saved), walk)
+    == note
+}
+
+test "no other JSON is read as an identifier's placeholder" {
+  expect json.try_decode<IdPlaceholder>(each(`"<id 1>"`, "1", `{"<time>":1}`, `{"<id>":0}`)) is none
+}
