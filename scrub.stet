@@ -66,8 +66,12 @@ pub data Scrubbed<Id: Copy + Owned, Time: Copy + Owned, Snapshot> {
 }
 
 // The visitor that turns identifiers and times into placeholders. It's unique because the fields
-// that a walk gave to a copy would go unrecorded.
-pub unique type Scrubber<Id: Copy + Owned, Time: Copy + Owned> { ids: Pass<Id>, times: Pass<Time> }
+// that a walk gave to a copy would go unrecorded. Here and below, what's `internal` is so that
+// proved.stet can describe it.
+pub unique type Scrubber<Id: Copy + Owned, Time: Copy + Owned> {
+  internal ids: Pass<Id>,
+  internal times: Pass<Time>,
+}
 
 pub Scrubber<Id, Time> is Visitor {
   fn id(edit self, original: Id) -> IdPlaceholder { IdPlaceholder { number: @ids.visit(original) } }
@@ -121,7 +125,7 @@ pub fn Scrubber.scrub_by<Id, Time, Value, Snapshot, IdKey: Key + Copy + Owned, T
 }
 
 // One run of a walk over the fields of one kind, with the number to give each if that's known.
-type Pass<Field: Copy + Owned> { visited: List<Field> = [], numbers: List<Number> = [] }
+internal data Pass<Field: Copy + Owned> { visited: List<Field> = [], numbers: List<Number> = [] }
 
 // A field with no number yet gets its position, in a result that's thrown away. Those all differ,
 // so a walk that uses placeholders as a Map's keys doesn't see them collide.
@@ -133,11 +137,14 @@ fn Pass.visit(edit self, field: Field) -> Number {
 fn Pass.finish(take self) -> Column<Field> { Column { originals: @visited, numbers: @numbers } }
 
 // What a snapshot's placeholders replaced.
-pub type Table<Id: Copy + Owned, Time: Copy + Owned> { ids: Column<Id>, times: Column<Time> }
+pub type Table<Id: Copy + Owned, Time: Copy + Owned> {
+  internal ids: Column<Id>,
+  internal times: Column<Time>,
+}
 
 // The fields of one kind, in the walk's order. It keeps every field and not just one for each
 // number, since fields that share a number may be spelled differently.
-type Column<Field: Copy + Owned> { originals: List<Field>, numbers: List<Number> }
+internal data Column<Field: Copy + Owned> { originals: List<Field>, numbers: List<Number> }
   where originals.size == numbers.size
 
 // Returns what each identifier's placeholder stands for, from <id 1> up, as it was first spelled.
@@ -168,9 +175,9 @@ WrongTable is Shown {
 
 // The visitor that turns placeholders back into identifiers and times.
 pub unique type Restorer<Id: Copy + Owned, Time: Copy + Owned> {
-  table: read Table<Id, Time>,
-  ids_done: Size = 0,
-  times_done: Size = 0,
+  internal table: read Table<Id, Time>,
+  internal ids_done: Size = 0,
+  internal times_done: Size = 0,
 }
 
 pub Restorer<Id, Time> is Visitor {
