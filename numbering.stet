@@ -32,9 +32,7 @@ pub fn by_rank<K: Ordered>(keys: [K]) -> List<Number> {
   order = keys.sorted_indexes((a, b) => a < b)
   var numbers = List<Number>.filled(keys.size, 1), rank = 1
   for at in 1..order.size {
-    invariant numbers.size == keys.size and 1 <= rank <= at
     invariant at > order.size or numbers[order[at - 1]] == rank
-    invariant every i in 0..min(at, order.size) { numbers[order[i]] <= rank }
     invariant every i in at..order.size { numbers[order[i]] == 1 }
     invariant every i in 0..min(at, order.size) {
       every j in 0..min(at, order.size) {

@@ -48,6 +48,7 @@ proof fn order_fixes_ranks(x: [Int], y: [Int]) {
   require x.all(n => n >= 1), y.all(n => n >= 1)
   claim x == y
 
+  // Neither rank can be above the other.
   prove every i in 0..x.size { x[i] == y[i] } by {
     rank_is_least(x, y, i)
     rank_is_least(y, x, i)
@@ -158,7 +159,6 @@ pub proof fn same_snapshot_means_renamed_and_retimed(a: History, b: History) {
       a.size,
     )
     order_fixes_ranks(x.map(event => event.at.number), y.map(event => event.at.number))
-    prove every i in 0..a.size { x[i] == y[i] }
   }
 }
 
