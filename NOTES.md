@@ -12,3 +12,8 @@
 5. My ordinary data is never changed, and never mistaken for a placeholder.
 6. The table gives me back exactly the value that I scrubbed.
 7. Scrubbing a large value costs about as much as sorting its times and looking up its identifiers.
+
+## Other rules
+- A table is matched to a snapshot by its placeholders alone. So it also accepts an equal snapshot from another run, or one whose ordinary data was edited, and fills in its own identifiers and times.
+- Where fields that share a placeholder are spelled differently, `identifiers()` and `timestamps()` show the first that the walk visited.
+- Float times may be infinite, and 0.0 ties with -0.0.
