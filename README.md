@@ -62,6 +62,6 @@ Placeholders have types of their own, `IdPlaceholder` and `TimePlaceholder`, so 
 The package can't prove anything about your walk. So these are proved (in proved.stet) of its real `scrub` and `restore`, for a list of any length of events that each have a Text identifier, an Int time and a note:
 - Two lists have the same snapshot exactly when they differ only by a one-to-one renaming of identifiers and a retiming that keeps order and ties.
 - Identifiers are numbered from 1 by first appearance, and times from 1 by rank, with no gaps. The notes are left as they were.
-- No list is refused, and the table restores it exactly.
+- No list is refused or causes a panic, and the table restores it exactly.
 
 Only tested: other types and shapes of value (a history with several kinds of event is compared with a slow, plain reading of the first rule), your own keys, the refusals, the table's two Maps, printing, JSON, and a run on a million events. That both runs of a walk visit the same fields is checked on every call.

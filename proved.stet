@@ -140,6 +140,7 @@ pub fn snapshot_of(history: History) -> Snapshot {
 // The table gives back the history that was scrubbed.
 pub fn scrub_then_restore(history: History) -> History {
   claim succeeds and result == history
+  claim never panics
 
   scrubbed = Scrubber.scrub(history, scrubbing_walk)
   scrubbed.table.restore(scrubbed.snapshot, restoring_walk)
