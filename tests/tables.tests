@@ -43,3 +43,5 @@ test "the table lists what each placeholder stands for, in order, as it was firs
   expect "{table.timestamps()}" == "Map \{ <time 1>: 1000, <time 2>: 5999 }"
   expect table.identifiers().get(id(2)) == "a" and table.identifiers().get(id(3)) is none
 }
+
+expect "{WrongTable {}}" == "the snapshot's placeholders don't match the table"
