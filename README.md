@@ -54,7 +54,7 @@ Placeholders have types of their own, `IdPlaceholder` and `TimePlaceholder`, so 
 ## Writing a walk
 - **Visit fields in an order that doesn't depend on the identifiers and times.** Don't sort by them. If a list's or a Map's order varies from run to run, sort it by ordinary data before you scrub it. The package can't check this.
 - **Keep everything else.** What a walk drops is missing from the snapshot, and can't be restored.
-- **Don't choose fields by their placeholders.** The walk runs twice, and the first run only lists the fields, so its placeholders are provisional and its result is dropped. If the two runs visit different fields, the scrub fails with `:unsteady_walk`.
+- **Don't choose fields by their placeholders.** The walk runs twice, and the first run only lists the fields, so its placeholders are provisional and its result is dropped. If the two runs visit different fields, or the same ones in another order, the scrub fails with `:unsteady_walk`. Fields with equal keys count as the same.
 - **Your type needn't be generic.** A walk can return any type, as in `fn walk(order: Order, edit visit: Scrubber<Uuid, Moment>) -> OrderSnapshot`. To restore, write the reverse walk, which takes a `Restorer<Uuid, Moment>`.
 - **All of a value's identifiers are numbered together.** If user 7 and order 7 are unrelated, make `Id` a variant such as `user(Int) | order(Int)`.
 
