@@ -3,6 +3,7 @@
 ## Open questions about the spec
 - **How does the user bring equality and order?** The spec doesn't say. Here they are the types' own `==` and `<`, or those of a key that the user works out from each field. A key can't give an inconsistent equality, and lets identifiers be looked up by hash. A bare comparison function isn't accepted.
 - **What is "the original" when equal identifiers or tied times are spelled differently?** Here it's the exact value: each field gets its own spelling back.
+- **Should a table restore every snapshot that's `==` to its own?** The spec only promises the one that it was returned with. Here a Map that's equal, but whose placeholders the walk meets in another order, fails with `WrongTable`. Order is all that says which spelling belongs to which field, and all that shows a reversed pair of times to be another snapshot.
 
 ## Rules that must always hold
 1. A run that only has fresh identifiers, and other times in the same order, gives me the same snapshot.
@@ -14,6 +15,6 @@
 7. Scrubbing a large value costs about as much as sorting its times and looking up its identifiers.
 
 ## Other rules
-- A table is matched to a snapshot by its placeholders alone. So it also accepts an equal snapshot from another run, or one whose ordinary data was edited, and fills in its own identifiers and times.
+- A table is matched to a snapshot by its placeholders alone, in the order that the walk visits them. So it also accepts another run's snapshot, or one whose ordinary data was edited, if it has the same placeholders in the same order, and fills in its own identifiers and times.
 - Where fields that share a placeholder are spelled differently, `identifiers()` and `timestamps()` show the first that the walk visited.
 - Float times may be infinite, and 0.0 ties with -0.0.

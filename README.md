@@ -42,7 +42,7 @@ demo/main.stet is a whole program, which scrubs a workflow's history of UUIDs an
 |-|-|
 | `Scrubber<Id, Time>.scrub(value, walk)` | Returns a `snapshot` and its `table`, using the types' own `==` and `<`. It fails with `:unordered_time` for a NaN. |
 | `Scrubber<Id, Time>.scrub_by(value, walk, id_key, time_key)` | The same, with your own equality and order, given as keys. For example, `name => name.lower_ascii()` ignores case, and parsing a time's text ranks it by instant. |
-| `table.restore(snapshot, walk)` | Returns the original, with each field spelled as it was. It fails with `WrongTable` unless the snapshot has the table's placeholders, in the same order. |
+| `table.restore(snapshot, walk)` | Returns the original, with each field spelled as it was. It fails with `WrongTable` unless the walk meets the table's placeholders, in the same order. |
 | `table.identifiers()`, `table.timestamps()` | Build a Map from each placeholder to what it stands for, to help explain a failed test. |
 | `id(n)`, `time(n)` | Make placeholders, for the snapshot that you expect. |
 
@@ -53,7 +53,8 @@ Placeholders have types of their own, `IdPlaceholder` and `TimePlaceholder`, so 
 
 ## Writing a walk
 - **Visit fields in an order that doesn't depend on the identifiers and times.** Don't sort by them. If a list's or a Map's order varies from run to run, sort it by ordinary data before you scrub it. The package can't check this.
-- **Keep everything else.** What a walk drops is missing from the snapshot, and can't be restored.
+- **Keep everything else.** What a walk drops is missing from the snapshot, and can't be restored. A Map loses an entry if two of its keys get the same placeholder, as "AB" and "ab" do when case is ignored, so return a list of pairs there.
+- **Restoring goes by order too.** Maps are `==` in any order, so an equal snapshot can still fail with `WrongTable`, or swap two spellings of one identifier. A walk that visits a Map in the order of its ordinary data avoids both.
 - **Don't choose fields by their placeholders.** The walk runs twice, and the first run only lists the fields, so its placeholders are provisional and its result is dropped. If the two runs visit different fields, or the same ones in another order, the scrub fails with `:unsteady_walk`. Fields with equal keys count as the same.
 - **Your type needn't be generic.** A walk can return any type, as in `fn walk(order: Order, edit visit: Scrubber<Uuid, Moment>) -> OrderSnapshot`. To restore, write the reverse walk, which takes a `Restorer<Uuid, Moment>`.
 - **All of a value's identifiers are numbered together.** If user 7 and order 7 are unrelated, make `Id` a variant such as `user(Int) | order(Int)`.

@@ -35,6 +35,18 @@ test "a snapshot with other, extra or missing placeholders is refused" {
   expect table.restore(other, walk) fails WrongTable {}
 }
 
+test "a table fills its own fields into another run's snapshot, and keeps edits to ordinary data" {
+  events: List<Event<Text, Int>> = [:started("a", 9), :noted("ok"), :spawned("a", "b"), :woke(3)]
+  rerun: List<Event<Text, Int>> = [:started("q", 70), :noted("ok"), :spawned("q", "p"), :woke(50)]
+  table = Scrubber<Text, Int>.scrub(events, walk).table
+  var snapshot = Scrubber<Text, Int>.scrub(rerun, walk).snapshot
+  expect table.restore(snapshot, walk) == events
+
+  snapshot[1] = :noted("edited")
+  expect table.restore(snapshot, walk)
+    == [:started("a", 9), :noted("edited"), :spawned("a", "b"), :woke(3)]
+}
+
 test "the table lists what each placeholder stands for, in order, as it was first spelled" {
   events: List<Event<Text, Int>> = [:started("Z", 5999), :started("a", 1000), :started("z", 5000)]
   table =
