@@ -24,6 +24,20 @@ test "a key's own failure reaches the caller" {
   expect Scrubber<Text, Text>.scrub_by(events, walk, ignoring_case, instant) fails ParseError(_)
 }
 
+data Unfinished {}
+
+test "so does a walk's, when scrubbing and when restoring" {
+  expect Scrubber<Text, Int>.scrub("", (name, edit visit) => {
+    if name.is_empty() { fail Unfinished {} }
+    visit.id(name)
+  }) fails Unfinished {}
+
+  scrubbed = Scrubber<Text, Int>.scrub("a", (name, edit visit) => visit.id(name))
+  expect scrubbed.table.restore(scrubbed.snapshot, (placeholder, edit visit) => {
+    if visit.id(placeholder) == "a" { fail Unfinished {} }
+  }) fails Unfinished {}
+}
+
 // Neither type could be scrubbed without a key, since a Map isn't a Key and a Tick isn't Ordered.
 data Tick { round: Int, step: Int }
 

@@ -18,6 +18,11 @@ test "a snapshot can be saved as JSON, read back and restored" {
     == note
 }
 
+test "a time's placeholder isn't read from a string, a number or an identifier's" {
+  expect json.try_decode<TimePlaceholder>(each(`"<time 1>"`, "1", `{"<id>":1}`, `{"<time>":0}`))
+    is none
+}
+
 test "no other JSON is read as an identifier's placeholder" {
   expect json.try_decode<IdPlaceholder>(each(`"<id 1>"`, "1", `{"<time>":1}`, `{"<id>":0}`)) is none
 }

@@ -48,6 +48,27 @@ test "a NaN is refused, and its field is named" {
   expect "{scrub.ScrubError.unordered_time(2)}" == "time field 2 is a NaN, so it has no rank"
 }
 
+test "the first of several NaNs is the one that's named" {
+  events: List<Event<Text, F64>> = [:woke(0.0 / 0.0), :woke(1.0), :woke(0.0 / 0.0)]
+  expect Scrubber<Text, F64>.scrub(events, walk) fails :unordered_time(1)
+}
+
+test "infinite times are ranked, and the two zeros tie but keep their signs" {
+  events: List<Event<Text, F64>> = [
+    :woke(F64.infinity()),
+    :woke(-0.0),
+    :woke(-F64.infinity()),
+    :woke(0.0),
+  ]
+  scrubbed = Scrubber<Text, F64>.scrub(events, walk)
+  expect scrubbed.snapshot == [:woke(time(3)), :woke(time(2)), :woke(time(1)), :woke(time(2))]
+
+  restored = scrubbed.table.restore(scrubbed.snapshot, walk)
+  expect restored == events
+  expect restored[1] is :woke(negative) and negative.bits() == (-0.0).bits()
+  expect restored[3] is :woke(positive) and positive.bits() == 0
+}
+
 // These walks aren't generic, so they suit values that aren't either.
 
 fn walk_balances(
