@@ -1,4 +1,6 @@
 // This file is only here for its proofs, and the package's users can't import it.
+part laws/trees
+
 import ./numbering {
   by_first_appearance, by_rank, counts_up, has_no_gaps, keeps_order, keeps_repeats,
 }
