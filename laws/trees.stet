@@ -264,3 +264,85 @@ proof fn joins_are_equal<T: Exact>(a: [T], b: [T], c: [T], d: [T]) {
   prove identical((a + b)[..a.size], a) and identical((a + b)[a.size..], b)
   prove identical((c + d)[..c.size], c) and identical((c + d)[c.size..], d)
 }
+
+fn restore_job(job: PlanSnapshot, edit visit: Restorer<Name, Stamp>) -> Plan fails WrongTable {
+  spec table = old visit.table
+  spec ids_before = old visit.ids_done
+  spec times_before = old visit.times_done
+  claim identical(visit.table, table)
+  claim succeeds
+    == (are_next_ids(ids_in(job), table.ids.numbers, ids_before)
+      and are_next_times(times_in(job), table.times.numbers, times_before))
+  claim if succeeds { same_ordinary_data(result, job) }
+  claim if succeeds {
+    visit.ids_done == ids_before + ids_in(job).size
+      and visit.times_done == times_before + times_in(job).size
+  }
+
+  claim if succeeds {
+    ids_in(result) == table.ids.originals[ids_before..visit.ids_done]
+  }
+
+  claim if succeeds {
+    times_in(result) == table.times.originals[times_before..visit.times_done]
+  }
+
+  name = visit.id(job.name)
+  waits_for = job.waits_for.map(other => visit.id(other))
+  at = visit.time(job.at)
+  var steps = List<Plan>()
+  for done, step in job.steps {
+    spec ids_so_far = [job.name] + job.waits_for + job.steps[..done].flat_map(each => ids_in(each))
+    spec times_so_far = [job.at] + job.steps[..done].flat_map(each => times_in(each))
+
+    invariant identical(visit.table, table)
+    invariant steps.size == done
+      and every i in 0..done { same_ordinary_data(steps[i], job.steps[i]) }
+    invariant visit.ids_done == ids_before + ids_so_far.size
+      and visit.ids_done <= table.ids.originals.size
+    invariant visit.times_done == times_before + times_so_far.size
+      and visit.times_done <= table.times.originals.size
+    invariant are_next_ids(ids_so_far, table.ids.numbers, ids_before)
+    invariant are_next_times(times_so_far, table.times.numbers, times_before)
+    invariant [name] + waits_for + steps.flat_map(each => ids_in(each))
+      == table.ids.originals[ids_before..visit.ids_done]
+    invariant [at] + steps.flat_map(each => times_in(each))
+      == table.times.originals[times_before..visit.times_done]
+
+    prove ids_in(job)
+      == ids_so_far + ids_in(step) + job.steps[done + 1..].flat_map(each => ids_in(each))
+    prove times_in(job)
+      == times_so_far + times_in(step) + job.steps[done + 1..].flat_map(each => times_in(each))
+    steps.push(restore_job(step, edit visit))
+  }
+
+  Job { name, waits_for, at, note: job.note, steps }
+}
+
+spec fn are_next_ids(ids: [IdPlaceholder], numbers: [Int], done: Int) -> Bool {
+  every i, id in ids { numbers.get(done + i) == id.number }
+}
+
+spec fn are_next_times(times: [TimePlaceholder], numbers: [Int], done: Int) -> Bool {
+  every i, at in times { numbers.get(done + i) == at.number }
+}
+
+// The table gives back the plan that was scrubbed, with each field spelled as it was.
+pub fn scrub_then_restore_plan(plan: Plan) -> Plan {
+  claim succeeds and result == plan
+  claim never panics except ["deep recursion"]
+
+  scrubbed = Scrubber.scrub_by(plan, scrub_job, name => name.key, at => at.key)
+  restored = scrubbed.table.restore(scrubbed.snapshot, restore_job)
+  proof shares_ordinary_data(restored, plan, scrubbed.snapshot)
+  proof fields_fix_tree(restored, plan)
+  restored
+}
+
+proof fn shares_ordinary_data(a: Plan, b: Plan, x: PlanSnapshot) {
+  require same_ordinary_data(a, x), same_ordinary_data(b, x)
+  claim same_ordinary_data(a, b)
+
+  has_own_ordinary_data(x)
+  ordinary_data_carries_over(a, x, b, x)
+}
