@@ -157,8 +157,36 @@ fn Column.legend<Field, Placeholder: Key + Copy>(
   self,
   placeholder: fn(Number) -> Placeholder,
 ) -> Map<Placeholder, Field> {
+  claim every i, number in @numbers {
+    @numbers[..i].has(number) or identical(result.get(placeholder(number)), @originals[i])
+  }
+
+  claim every key, _ in result {
+    any number in @numbers { key == placeholder(number) }
+  }
+
+  claim if numbering.has_no_gaps(@numbers) {
+    every i, entry in result.entry_list() { entry.key == placeholder(i + 1) }
+  }
+
   var legend = Map<Placeholder, Field>()
-  for at in @numbers.sorted_indexes((a, b) => a < b) {
+  order = @numbers.sorted_indexes((a, b) => a < b)
+  for done, at in order {
+    invariant every i in order[..done] { legend.has(placeholder(@numbers[i])) }
+    invariant every i in order[..done] {
+      @numbers[..i].has(@numbers[i])
+        or identical(legend.get(placeholder(@numbers[i])), @originals[i])
+    }
+
+    invariant every key, _ in legend {
+      any i in order[..done] { key == placeholder(@numbers[i]) }
+    }
+
+    invariant if numbering.has_no_gaps(@numbers) {
+      legend.size == (if done == 0 { 0 } else { @numbers[order[done - 1]] })
+        and every i, entry in legend.entry_list() { entry.key == placeholder(i + 1) }
+    }
+
     key = placeholder(@numbers[at])
     if not legend.has(key) { legend[key] = @originals[at] }
   }
