@@ -1,4 +1,4 @@
-// The laws for what a table shows.
+// The laws for what a table shows, and for which snapshots it accepts.
 part of proved
 
 // `identifiers()` has the snapshot's placeholders and no others, from <id 1> up. Each stands for an
@@ -25,4 +25,21 @@ pub fn snapshot_and_timestamps(plan: Plan) -> (PlanSnapshot, Map<TimePlaceholder
 
   scrubbed = Scrubber.scrub_by(plan, scrub_job, name => name.key, at => at.key)
   (scrubbed.snapshot, scrubbed.table.timestamps())
+}
+
+// A table accepts any snapshot with its own placeholders in the same order, and no other. It keeps
+// that snapshot's ordinary data, and fills in its own fields.
+pub fn restore_with_table_of(plan: Plan, other: PlanSnapshot) -> Plan {
+  spec own = snapshot_of_plan(plan)
+  claim succeeds == (ids_in(other) == ids_in(own) and times_in(other) == times_in(own))
+  claim succeeds or fails WrongTable
+  claim if succeeds { same_ordinary_data(result, other) }
+  claim if succeeds {
+    ids_in(result) == ids_in(plan) and times_in(result) == times_in(plan)
+  }
+
+  claim never panics except ["deep recursion"]
+
+  table = Scrubber.scrub_by(plan, scrub_job, name => name.key, at => at.key).table
+  table.restore(other, restore_job)
 }
