@@ -51,9 +51,5 @@ pub fn ranks_of_floats(times: List<F64>) -> List<TimePlaceholder> {
   claim if succeeds { keeps_order(times, result.map(at => at.number)) }
   claim never panics
 
-  scrubbed = Scrubber.scrub(times, walk_floats)
-  prove identical(times.map(at => at), times)
-  prove keeps_order(times, scrubbed.table.times.numbers)
-  prove scrubbed.snapshot.map(at => at.number) == scrubbed.table.times.numbers
-  scrubbed.snapshot
+  Scrubber.scrub(times, walk_floats).snapshot
 }

@@ -67,17 +67,19 @@ fn scrub_job(job: Plan, edit visit: Scrubber<Name, Stamp>) -> PlanSnapshot {
 
     invariant steps.size == done
       and every i in 0..done { same_ordinary_data(job.steps[i], steps[i]) }
-    invariant visit.ids.numbers == ids.numbers and visit.times.numbers == times.numbers
     invariant visit.ids.visited
       == ids.visited + [job.name] + job.waits_for + job.steps[..done].flat_map(each => ids_in(each))
     invariant visit.times.visited
       == times.visited + [job.at] + job.steps[..done].flat_map(each => times_in(each))
     invariant visit.ids.visited.size == ids.visited.size + ids_so_far.size
     invariant visit.times.visited.size == times.visited.size + times_so_far.size
+
+    // Each placeholder so far has the number at its field's position in the whole walk.
     invariant every i, id in ids_so_far {
       id.number == (ids.numbers.get(ids.visited.size + i) else ids.visited.size + i + 1)
     }
 
+    // So does each time's.
     invariant every i, t in times_so_far {
       t.number == (times.numbers.get(times.visited.size + i) else times.visited.size + i + 1)
     }
@@ -136,7 +138,7 @@ spec fn is_retiming(a: [Stamp], b: [Stamp]) -> Bool {
   }
 }
 
-// In these lemmas, x is what a was scrubbed to, and y is what b was.
+// In the lemmas below, x is what a was scrubbed to, and y is what b was.
 
 proof fn renaming_fixes_ids(a: [Name], x: [IdPlaceholder], b: [Name], y: [IdPlaceholder]) {
   m = x.map(id => id.number)
@@ -194,16 +196,6 @@ proof fn fields_fix_tree<Id: Owned, Time: Owned>(a: Job<Id, Time>, b: Job<Id, Ti
   }
 
   fields_fix_steps(a.steps, b.steps)
-  p = a.steps.flat_map(step => ids_in(step))
-  q = b.steps.flat_map(step => ids_in(step))
-  joins_are_equal([a.name] + a.waits_for, p, [b.name] + b.waits_for, q)
-  joins_are_equal([a.name], a.waits_for, [b.name], b.waits_for)
-  joins_are_equal(
-    [a.at],
-    a.steps.flat_map(step => times_in(step)),
-    [b.at],
-    b.steps.flat_map(step => times_in(step)),
-  )
 }
 
 spec fn are_fixed_by_fields<Id: Owned, Time: Owned>(a: Job<Id, Time>, b: Job<Id, Time>) -> Bool {
@@ -226,45 +218,10 @@ proof fn fields_fix_steps<Id: Owned, Time: Owned>(a: [Job<Id, Time>], b: [Job<Id
   if a.size > 0 {
     n = a.size - 1
     fields_fix_steps(a[..n], b[..n])
-    prove identical(
-      a.flat_map(step => ids_in(step)),
-      a[..n].flat_map(step => ids_in(step)) + ids_in(a[n]),
-    )
-    prove identical(
-      b.flat_map(step => ids_in(step)),
-      b[..n].flat_map(step => ids_in(step)) + ids_in(b[n]),
-    )
-    prove identical(
-      a.flat_map(step => times_in(step)),
-      a[..n].flat_map(step => times_in(step)) + times_in(a[n]),
-    )
-    prove identical(
-      b.flat_map(step => times_in(step)),
-      b[..n].flat_map(step => times_in(step)) + times_in(b[n]),
-    )
-    joins_are_equal(
-      a[..n].flat_map(step => ids_in(step)),
-      ids_in(a[n]),
-      b[..n].flat_map(step => ids_in(step)),
-      ids_in(b[n]),
-    )
-    joins_are_equal(
-      a[..n].flat_map(step => times_in(step)),
-      times_in(a[n]),
-      b[..n].flat_map(step => times_in(step)),
-      times_in(b[n]),
-    )
   }
 }
 
-proof fn joins_are_equal<T: Exact>(a: [T], b: [T], c: [T], d: [T]) {
-  require a.size == c.size
-  claim identical(a + b, c + d) == (identical(a, c) and identical(b, d))
-
-  prove identical((a + b)[..a.size], a) and identical((a + b)[a.size..], b)
-  prove identical((c + d)[..c.size], c) and identical((c + d)[c.size..], d)
-}
-
+// The reverse of `scrub_job`.
 fn restore_job(job: PlanSnapshot, edit visit: Restorer<Name, Stamp>) -> Plan fails WrongTable {
   spec table = old visit.table
   spec ids_before = old visit.ids_done
@@ -295,7 +252,6 @@ fn restore_job(job: PlanSnapshot, edit visit: Restorer<Name, Stamp>) -> Plan fai
     spec ids_so_far = [job.name] + job.waits_for + job.steps[..done].flat_map(each => ids_in(each))
     spec times_so_far = [job.at] + job.steps[..done].flat_map(each => times_in(each))
 
-    invariant identical(visit.table, table)
     invariant steps.size == done
       and every i in 0..done { same_ordinary_data(steps[i], job.steps[i]) }
     invariant visit.ids_done == ids_before + ids_so_far.size
@@ -304,15 +260,15 @@ fn restore_job(job: PlanSnapshot, edit visit: Restorer<Name, Stamp>) -> Plan fai
       and visit.times_done <= table.times.originals.size
     invariant are_next_ids(ids_so_far, table.ids.numbers, ids_before)
     invariant are_next_times(times_so_far, table.times.numbers, times_before)
+
+    // The identifiers so far are the next stretch of the table's originals.
     invariant [name] + waits_for + steps.flat_map(each => ids_in(each))
       == table.ids.originals[ids_before..visit.ids_done]
+
+    // So are the times.
     invariant [at] + steps.flat_map(each => times_in(each))
       == table.times.originals[times_before..visit.times_done]
 
-    prove ids_in(job)
-      == ids_so_far + ids_in(step) + job.steps[done + 1..].flat_map(each => ids_in(each))
-    prove times_in(job)
-      == times_so_far + times_in(step) + job.steps[done + 1..].flat_map(each => times_in(each))
     steps.push(restore_job(step, edit visit))
   }
 
@@ -342,7 +298,4 @@ pub fn scrub_then_restore_plan(plan: Plan) -> Plan {
 proof fn shares_ordinary_data(a: Plan, b: Plan, x: PlanSnapshot) {
   require same_ordinary_data(a, x), same_ordinary_data(b, x)
   claim same_ordinary_data(a, b)
-
-  has_own_ordinary_data(x)
-  ordinary_data_carries_over(a, x, b, x)
 }
