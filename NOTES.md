@@ -17,4 +17,5 @@
 ## Other rules
 - A table is matched to a snapshot by its placeholders alone, in the order that the walk visits them. So it also accepts another run's snapshot, or one whose ordinary data was edited, if it has the same placeholders in the same order, and fills in its own identifiers and times.
 - Where fields that share a placeholder are spelled differently, `identifiers()` and `timestamps()` show the first that the walk visited.
-- Float times may be infinite, and 0.0 ties with -0.0.
+- Float times may be infinite, and 0.0 ties with -0.0. Of several NaNs, the failure names the first that the walk visited.
+- If a walk's two runs visit other spellings of the same keys, the table keeps the second run's.

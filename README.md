@@ -60,9 +60,28 @@ Placeholders have types of their own, `IdPlaceholder` and `TimePlaceholder`, so 
 - **All of a value's identifiers are numbered together.** If user 7 and order 7 are unrelated, make `Id` a variant such as `user(Int) | order(Int)`.
 
 ## What's proved
-The package can't prove anything about your walk. So these are proved (in proved.stet) of its real `scrub` and `restore`, for a list of any length of events that each have a Text identifier, an Int time and a note:
-- Two lists have the same snapshot exactly when they differ only by a one-to-one renaming of identifiers and a retiming that keeps order and ties.
-- Identifiers are numbered from 1 by first appearance, and times from 1 by rank, with no gaps. The notes are left as they were.
-- No list is refused or causes a panic, and the table restores it exactly.
+The package can't prove anything about your walk. So its real calls are proved (in proved.stet and laws/) with walks of its own, over two kinds of value of any size:
+- **A list** of events that each have a Text identifier, an Int time and a note, through `scrub` and one generic walk.
+- **A tree** of jobs that also have any number of references to other jobs, through `scrub_by`. Each identifier has any Text as its key, and each time any Int, whatever its spelling. So this covers keys that merge spellings or reorder times.
 
-Only tested: other types and shapes of value (a history with several kinds of event is compared with a slow, plain reading of the first rule), your own keys, the refusals, the table's two Maps, printing, JSON, and a run on a million events. That both runs of a walk visit the same fields is checked on every call.
+For both:
+- Two values have the same snapshot exactly when they differ only by a one-to-one renaming of identifiers and a retiming that keeps order and ties. In a tree, those go by the keys.
+- Identifiers are numbered from 1 by first appearance, and times from 1 by rank, with no gaps. The notes and the shape are left as they were.
+- No value is refused, and the table restores it exactly, with each field's own spelling. Neither call panics, unless a tree is so deep that the walk runs out of stack.
+
+For the tree:
+- `identifiers()` and `timestamps()` list the snapshot's placeholders and no others, from 1 up, each with the first spelling that it replaced.
+- `restore` fails with `WrongTable` exactly when the walk doesn't meet the table's placeholders in the same order. Otherwise it keeps the ordinary data of the snapshot that it's given, and fills in the table's fields.
+- A walk that visits one tree on its first run and another on its second is refused exactly when their keys differ in number, contents or order.
+
+For a list of floats, `scrub` fails exactly when one is a NaN, and names the first. Otherwise the placeholders keep the floats' order and ties.
+
+**Where the proofs stop.** They say nothing of other types of field or key, other shapes of value, a key function that fails, or running out of memory. Nor do they say that your walk keeps all of your data, or that its order is independent of the identifiers and times. Nothing checks those two.
+
+**Checked on every call:** that both runs of your walk visit fields with the same keys in the same order, that no time is a NaN, and that `restore` meets the table's placeholders.
+
+**Only tested:**
+- Other types and shapes: Maps, optional fields, UUIDs and clock times. A history with several kinds of event, and a tree with a generic walk, are compared with slow, plain models.
+- That a failure of your key or your walk reaches you.
+- Printing and JSON, and so that a placeholder can be told from ordinary text there.
+- The cost. On 100,000 events, each call has to stay within 8 times a bare sort and lookup of as many shuffled fields. A million events are also scrubbed and restored.

@@ -67,7 +67,8 @@ proof fn rank_is_least(x: [Int], y: [Int], i: Int) {
 }
 
 // The rest is about whole values, through the package's real calls. Nothing can be proved of a walk
-// that a user has yet to write, so it takes a list of events and the usual walk over it.
+// that a user has yet to write, so it takes a list of events and the usual walk over it. The parts
+// in laws/ go on to trees, keys, tables and refusals.
 
 pub data Event<Id: Owned, Time: Owned> { task: Id, at: Time, note: Text }
 pub type History = List<Event<Text, Int>>

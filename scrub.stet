@@ -157,6 +157,7 @@ fn Column.legend<Field, Placeholder: Key + Copy>(
   self,
   placeholder: fn(Number) -> Placeholder,
 ) -> Map<Placeholder, Field> {
+  // It has each number's first spelling and nothing else, from 1 up.
   claim every i, number in @numbers {
     @numbers[..i].has(number) or identical(result.get(placeholder(number)), @originals[i])
   }
