@@ -11,7 +11,26 @@ pub fn snapshot_and_identifiers(plan: Plan) -> (PlanSnapshot, Map<IdPlaceholder,
   claim succeeds and every i, id in ids { ids[..i].has(id) or result.1.get(id) == ids_in(plan)[i] }
 
   scrubbed = Scrubber.scrub_by(plan, scrub_job, name => name.key, at => at.key)
-  (scrubbed.snapshot, scrubbed.table.identifiers())
+  legend = scrubbed.table.identifiers()
+
+  // This saves the prover a long search.
+  proof first_spelling_has_the_key(ids_in(plan), ids_in(scrubbed.snapshot), legend)
+  (scrubbed.snapshot, legend)
+}
+
+proof fn first_spelling_has_the_key(
+  names: [Name],
+  ids: [IdPlaceholder],
+  legend: Map<IdPlaceholder, Name>,
+) {
+  require keeps_repeats(names.map(name => name.key), ids.map(id => id.number))
+  require every i, id in ids { ids[..i].has(id) or legend.get(id) == names[i] }
+  claim every i, id in ids { legend.get(id)?.key == names[i].key }
+
+  // Every field has the same key as the first with its placeholder.
+  prove every i, id in ids { legend.get(id)?.key == names[i].key } by {
+    if ids.find(id) is some(first) { prove legend.get(id) == names[first] }
+  }
 }
 
 // The same goes for `timestamps()`.
