@@ -33,6 +33,8 @@ pub fn by_rank<K: Ordered>(keys: [K]) -> List<Number> {
   var numbers = List<Number>.filled(keys.size, 1), rank = 1
   for at in 1..order.size {
     invariant at > order.size or numbers[order[at - 1]] == rank
+
+    // The keys that are still to come have their starting number.
     invariant every i in at..order.size { numbers[order[i]] == 1 }
     invariant every i in 0..min(at, order.size) {
       every j in 0..min(at, order.size) {

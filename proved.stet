@@ -53,7 +53,7 @@ proof fn order_fixes_ranks(x: [Int], y: [Int]) {
   // Neither rank can be above the other.
   prove every i in 0..x.size { x[i] == y[i] } by {
     rank_is_least(x, y, i)
-    rank_is_least(y, x, i)
+    rank_is_least(y, x, i)  // This is the same argument the other way around.
   }
 }
 

@@ -29,7 +29,9 @@ proof fn first_spelling_has_the_key(
 
   // Every field has the same key as the first with its placeholder.
   prove every i, id in ids { legend.get(id)?.key == names[i].key } by {
-    if ids.find(id) is some(first) { prove legend.get(id) == names[first] }
+    if ids.find(id) is some(first) {
+      prove legend.get(id) == names[first]  // The first is the one that the legend shows.
+    }
   }
 }
 

@@ -69,6 +69,8 @@ fn scrub_job(job: Plan, edit visit: Scrubber<Name, Stamp>) -> PlanSnapshot {
       and every i in 0..done { same_ordinary_data(job.steps[i], steps[i]) }
     invariant visit.ids.visited
       == ids.visited + [job.name] + job.waits_for + job.steps[..done].flat_map(each => ids_in(each))
+
+    // The visitor has seen the times of this job and of the steps that are done.
     invariant visit.times.visited
       == times.visited + [job.at] + job.steps[..done].flat_map(each => times_in(each))
     invariant visit.ids.visited.size == ids.visited.size + ids_so_far.size
