@@ -1,5 +1,5 @@
 // This file is only here for its proofs, and the package's users can't import it.
-part laws/refusals, laws/tables, laws/trees
+part laws/listing, laws/refusals, laws/tables, laws/trees
 
 import ./numbering {
   by_first_appearance, by_rank, counts_up, has_no_gaps, keeps_order, keeps_repeats,
