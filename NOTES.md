@@ -1,6 +1,7 @@
 # Notes
 
 ## Open questions about the spec
+- **Should every scrub have to list its fields?** The spec has the user bring functions that list and replace them. Here one walk does both, unless the user passes `listed`. No rank is known during its first run, so without `listed` a walk still panics if its result's type has a `where` about repeats or order. Requiring a list would rule that out, but would break every caller and double what most have to write.
 - **How does the user bring equality and order?** The spec doesn't say. Here they are the types' own `==` and `<`, or those of a key that the user works out from each field. A key can't give an inconsistent equality, and lets identifiers be looked up by hash. A bare comparison function isn't accepted.
 - **What is "the original" when equal identifiers or tied times are spelled differently?** Here it's the exact value: each field gets its own spelling back.
 - **Should a table restore every snapshot that's `==` to its own?** The spec only promises the one that it was returned with. Here a Map that's equal, but whose placeholders the walk meets in another order, fails with `WrongTable`. Order is all that says which spelling belongs to which field, and all that shows a reversed pair of times to be another snapshot.
@@ -18,4 +19,4 @@
 - A table is matched to a snapshot by its placeholders alone, in the order that the walk visits them. So it also accepts another run's snapshot, or one whose ordinary data was edited, if it has the same placeholders in the same order, and fills in its own identifiers and times.
 - Where fields that share a placeholder are spelled differently, `identifiers()` and `timestamps()` show the first that the walk visited.
 - Float times may be infinite, and 0.0 ties with -0.0. Of several NaNs, the failure names the first that the walk visited.
-- If a walk's two runs visit other spellings of the same keys, the table keeps the second run's.
+- If the walk visits other spellings than were listed, by the user or by its first run, the table keeps those of the run that made the snapshot.

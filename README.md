@@ -42,6 +42,7 @@ demo/main.stet is a whole program, which scrubs a workflow's history of UUIDs an
 |-|-|
 | `Scrubber<Id, Time>.scrub(value, walk)` | Returns a `snapshot` and its `table`, using the types' own `==` and `<`. It fails with `:unordered_time` for a NaN. |
 | `Scrubber<Id, Time>.scrub_by(value, walk, id_key, time_key)` | The same, with your own equality and order, given as keys. For example, `name => name.lower_ascii()` ignores case, and parsing a time's text ranks it by instant. |
+| `listed: Fields { ids, times }` | An optional last argument of either, in which you list the fields yourself. The walk then runs just once (see "Writing a walk"). |
 | `table.restore(snapshot, walk)` | Returns the original, with each field spelled as it was. It fails with `WrongTable` unless the walk meets the table's placeholders, in the same order. |
 | `table.identifiers()`, `table.timestamps()` | Build a Map from each placeholder to what it stands for, to help explain a failed test. |
 | `id(n)`, `time(n)` | Make placeholders, for the snapshot that you expect. |
@@ -56,6 +57,7 @@ Placeholders have types of their own, `IdPlaceholder` and `TimePlaceholder`, so 
 - **Keep everything else.** What a walk drops is missing from the snapshot, and can't be restored. A Map loses an entry if two of its keys get the same placeholder, as "AB" and "ab" do when case is ignored, so return a list of pairs there.
 - **Restoring goes by order too.** Maps are `==` in any order, so an equal snapshot can still fail with `WrongTable`, or swap two spellings of one identifier. A walk that visits a Map in the order of its ordinary data avoids both.
 - **Don't choose fields by their placeholders.** The walk runs twice, and the first run only lists the fields, so its placeholders are provisional and its result is dropped. If the two runs visit different fields, or the same ones in another order, the scrub fails with `:unsteady_walk`. Fields with equal keys count as the same.
+- **List the fields yourself if the walk relies on its placeholders.** The first run's just count up, so they don't show repeats or order. A walk would panic there if it looked up a reference by its placeholder, or built a type with a rule such as `where start <= end`. So pass every field, in the order that the walk visits them, as in `Scrubber.scrub(order, walk, listed: Fields { ids: [order.number] + order.lines })`. The walk then only sees the final placeholders. If the list is wrong they're wrong too, and unless the walk stops at one first, the scrub fails with `:unsteady_walk`.
 - **Your type needn't be generic.** A walk can return any type, as in `fn walk(order: Order, edit visit: Scrubber<Uuid, Moment>) -> OrderSnapshot`. To restore, write the reverse walk, which takes a `Restorer<Uuid, Moment>`.
 - **All of a value's identifiers are numbered together.** If user 7 and order 7 are unrelated, make `Id` a variant such as `user(Int) | order(Int)`.
 
@@ -69,6 +71,10 @@ For both:
 - Identifiers are numbered from 1 by first appearance, and times from 1 by rank, with no gaps. The notes and the shape are left as they were.
 - No value is refused, and the table restores it exactly, with each field's own spelling. Neither call panics, unless a tree is so deep that the walk runs out of stack.
 
+For the list, when you pass its fields as `listed`:
+- The walk never sees a repeat or an order that its fields don't have, and the snapshot is the same.
+- Any other list of fields is refused.
+
 For the tree:
 - `identifiers()` and `timestamps()` list the snapshot's placeholders and no others, from 1 up, each with the first spelling that it replaced.
 - `restore` fails with `WrongTable` exactly when the walk doesn't meet the table's placeholders in the same order. Otherwise it keeps the ordinary data of the snapshot that it's given, and fills in the table's fields.
@@ -78,7 +84,7 @@ For a list of floats, `scrub` fails exactly when one is a NaN, and names the fir
 
 **Where the proofs stop.** They say nothing of other types of field or key, other shapes of value, a key function that fails, or running out of memory. Nor do they say that your walk keeps all of your data, or that its order is independent of the identifiers and times. Nothing checks those two.
 
-**Checked on every call:** that both runs of your walk visit fields with the same keys in the same order, that no time is a NaN, and that `restore` meets the table's placeholders.
+**Checked on every call:** that your walk visits fields with the keys that you or its first run listed, in the same order, that no time is a NaN, and that `restore` meets the table's placeholders.
 
 **Only tested:**
 - Other types and shapes: Maps, optional fields, UUIDs and clock times. A history with several kinds of event, and a tree with a generic walk, are compared with slow, plain models.

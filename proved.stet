@@ -4,7 +4,7 @@ part laws/listing, laws/refusals, laws/tables, laws/trees
 import ./numbering {
   by_first_appearance, by_rank, counts_up, has_no_gaps, keeps_order, keeps_repeats,
 }
-import ./scrub { IdPlaceholder, Restorer, Scrubber, TimePlaceholder, Visitor, WrongTable }
+import ./scrub { Fields, IdPlaceholder, Restorer, Scrubber, TimePlaceholder, Visitor, WrongTable }
 
 // Identifiers get the same numbers exactly when they differ by a one-to-one renaming.
 pub proof fn same_numbers_means_renamed(a: [Text], b: [Text]) {

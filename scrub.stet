@@ -55,10 +55,14 @@ ScrubError is Shown {
   fn text(self) -> Text {
     match self {
       :unordered_time(field) => "time field {field} is a NaN, so it has no rank"
-      :unsteady_walk => "the walk visited other fields when it was given other placeholders"
+      :unsteady_walk =>
+        "the walk didn't visit the fields that were listed, by you or by its first run"
     }
   }
 }
+
+// A value's identifiers and times, with their repeats, in the order that its walk visits them.
+pub data Fields<Id: Copy + Owned, Time: Copy + Owned> { ids: List<Id> = [], times: List<Time> = [] }
 
 pub data Scrubbed<Id: Copy + Owned, Time: Copy + Owned, Snapshot> {
   snapshot: Snapshot,
@@ -84,11 +88,16 @@ pub Scrubber<Id, Time> is Visitor {
 // Returns the value's snapshot and its table, comparing identifiers with `==` and times with `<`.
 // A time's rank isn't known until every time has been seen, so `walk` runs twice: once to list the
 // fields, and once to replace them.
+//
+// Careful: the first run's placeholders don't show repeats or order. If the walk relies on those,
+// as it does when its result's type has a `where` about them, pass the fields as `listed`. It then
+// runs just once, with the final placeholders.
 pub fn Scrubber.scrub<Id: Key, Time: Ordered, Value, Snapshot, E>(
   value: Value,
   walk: pure fn(Value, edit Scrubber<Id, Time>) -> Snapshot fails E,
+  listed: Fields<Id, Time>? = none,
 ) -> Scrubbed<Id, Time, Snapshot> fails ScrubError | E {
-  Scrubber<Id, Time>.scrub_by(value, walk, original => original, original => original)
+  Scrubber<Id, Time>.scrub_by(value, walk, original => original, original => original, listed)
 }
 
 // Like `scrub`, with your own equality and order. Two identifiers are the same if their keys are
@@ -98,11 +107,11 @@ pub fn Scrubber.scrub_by<Id, Time, Value, Snapshot, IdKey: Key + Copy + Owned, T
   walk: pure fn(Value, edit Scrubber<Id, Time>) -> Snapshot fails E,
   id_key: pure fn(Id) -> IdKey fails E,
   time_key: pure fn(Time) -> TimeKey fails E,
+  listed: Fields<Id, Time>? = none,
 ) -> Scrubbed<Id, Time, Snapshot> fails ScrubError | E {
-  var listing = Scrubber<Id, Time> { ids: Pass {}, times: Pass {} }
-  _ = walk(value, edit listing)
-  id_keys = listing.ids.visited.map(id_key)
-  time_keys = listing.times.visited.map(time_key)
+  fields = listed else list_fields(value, walk)
+  id_keys = fields.ids.map(id_key)
+  time_keys = fields.times.map(time_key)
   if time_keys.find_where(key => key != key) is some(at) { fail ScrubError.unordered_time(at + 1) }
 
   var replacing = Scrubber<Id, Time> {
@@ -112,7 +121,7 @@ pub fn Scrubber.scrub_by<Id, Time, Value, Snapshot, IdKey: Key + Copy + Owned, T
 
   snapshot = walk(value, edit replacing)
 
-  // Numbers are handed out by position, so they're only right if both passes saw the same fields.
+  // Numbers are handed out by position, so they're only right for the fields that were listed.
   if replacing.ids.visited.map(id_key) != id_keys
       or replacing.times.visited.map(time_key) != time_keys {
     fail ScrubError.unsteady_walk
@@ -122,6 +131,16 @@ pub fn Scrubber.scrub_by<Id, Time, Value, Snapshot, IdKey: Key + Copy + Owned, T
     snapshot,
     table: Table { ids: replacing.ids.finish(), times: replacing.times.finish() },
   }
+}
+
+// Runs the walk just to see what it visits.
+fn list_fields<Id: Copy + Owned, Time: Copy + Owned, Value, Snapshot, E>(
+  value: Value,
+  walk: pure fn(Value, edit Scrubber<Id, Time>) -> Snapshot fails E,
+) -> Fields<Id, Time> fails E {
+  var listing = Scrubber<Id, Time> { ids: Pass {}, times: Pass {} }
+  _ = walk(value, edit listing)
+  Fields { ids: listing.ids.visited, times: listing.times.visited }
 }
 
 // One run of a walk over the fields of one kind, with the number to give each if that's known.

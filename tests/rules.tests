@@ -1,6 +1,6 @@
 // A type's `where` may relate its identifiers or its times. Placeholders keep repeats and order, so
-// the snapshot of a valid value is valid too.
-import scrub { IdPlaceholder, Restorer, Scrubber, TimePlaceholder, id, time }
+// the snapshot of a valid value is valid too. A first run's don't, so these tests list the fields.
+import scrub { Fields, IdPlaceholder, Restorer, Scrubber, TimePlaceholder, id, time }
 
 // A feed is newest first.
 data Feed<Time: Ordered + Owned> { posted: List<Time> }
@@ -12,7 +12,16 @@ fn hide_feed(feed: Feed<Int>, edit visit: Scrubber<Text, Int>) -> Feed<TimePlace
 
 test "a value whose type has a rule about its times is scrubbed" {
   feed = Feed<Int> { posted: [950, 100] }
-  expect Scrubber.scrub(feed, hide_feed).snapshot.posted == [time(2), time(1)]
+  scrubbed = Scrubber.scrub(feed, hide_feed, listed: Fields { times: feed.posted })
+  expect scrubbed.snapshot.posted == [time(2), time(1)]
+}
+
+test "listed fields are compared by the user's keys, and the table keeps the walk's spellings" {
+  feed = Feed<Int> { posted: [2999, 2001, 1000] }
+  listed = Fields<Text, Int> { times: [2000, 2000, 1000] }
+  scrubbed = Scrubber.scrub_by(feed, hide_feed, name => name, ms => ms / 1000, listed)
+  expect scrubbed.snapshot.posted == [time(2), time(2), time(1)]
+  expect scrubbed.table.timestamps().values() == [1000, 2999]
 }
 
 // An order's lines all refer to it.
@@ -29,7 +38,32 @@ fn show_order(order: Order<IdPlaceholder>, edit visit: Restorer<Text, Int>) -> O
 
 test "a value whose type has a rule about its identifiers is scrubbed and restored" {
   order = Order<Text> { number: "f3a9", lines: ["f3a9"] }
-  scrubbed = Scrubber.scrub(order, hide_order)
+  scrubbed = Scrubber.scrub(order, hide_order, listed: Fields { ids: [order.number] + order.lines })
   expect scrubbed.snapshot == Order { number: id(1), lines: [id(1)] }
   expect scrubbed.table.restore(scrubbed.snapshot, show_order) == order
+}
+
+test "a list that isn't what the walk visits is refused" {
+  listed: Fields<Text, Int> = each(
+    Fields {},
+    Fields { ids: ["a", "b"] },
+    Fields { ids: ["b", "a"], times: [7] },
+    Fields { ids: ["a", "b", "b"], times: [7] },
+    Fields { ids: ["a", "b"], times: [8] },
+  )
+
+  expect Scrubber<Text, Int>.scrub(
+    7,
+    (at, edit visit) => (visit.id("a"), visit.id("b"), visit.time(at)),
+    listed,
+  ) fails :unsteady_walk
+}
+
+test "a listed NaN is refused" {
+  times: List<F64> = [1.0, 0.0 / 0.0]
+  expect Scrubber<Text, F64>.scrub(
+    times,
+    (all, edit visit) => all.map(at => visit.time(at)),
+    listed: Fields { times },
+  ) fails :unordered_time(2)
 }

@@ -103,5 +103,5 @@ test "a walk that chooses its fields by their placeholders is refused" {
   jobs: List<Job> = [Job { owner: "a", queued_at: 2 }, Job { owner: "a", queued_at: 1 }]
   expect Scrubber.scrub(jobs, walk_first_job_of_each_owner) fails :unsteady_walk
   expect "{scrub.ScrubError.unsteady_walk}"
-    == "the walk visited other fields when it was given other placeholders"
+    == "the walk didn't visit the fields that were listed, by you or by its first run"
 }
