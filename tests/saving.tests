@@ -1,5 +1,5 @@
-import json { Json }
-import scrub { IdPlaceholder, Scrubber, TimePlaceholder, Visitor }
+import json { Json, Tree }
+import scrub { IdPlaceholder, Restorer, Scrubber, TimePlaceholder, Visitor }
 
 data Note<Id: Owned, Time: Owned> { id: Id, written_at: Time, text: Text }
 
@@ -25,4 +25,28 @@ test "a time's placeholder isn't read from a string, a number or an identifier's
 
 test "no other JSON is read as an identifier's placeholder" {
   expect json.try_decode<IdPlaceholder>(each(`"<id 1>"`, "1", `{"<time>":1}`, `{"<id>":0}`)) is none
+}
+
+// A web service's response, with no type of its own. Its users' identifiers begin with "usr_".
+
+fn hide_users(response: Tree, edit visit: Scrubber<Text, Int>) -> Tree {
+  match response {
+    :text(name) if name.starts_with("usr_") => json.parse(json.encode(visit.id(name))).tree()
+    :list(items) => :list(items.map(item => hide_users(item, edit visit)))
+    else => response
+  }
+}
+
+fn show_users(snapshot: Tree, edit visit: Restorer<Text, Int>) -> Tree {
+  if json.try_decode<IdPlaceholder>(snapshot.json()) is some(user) { return :text(visit.id(user)) }
+  match snapshot {
+    :list(items) => :list(items.map(item => show_users(item, edit visit)))
+    else => snapshot
+  }
+}
+
+test "an ordinary object that has a placeholder's member among others is restored" {
+  response = json.parse(`["usr_81",{"<id>":1,"name":"Ann"}]`).tree()
+  scrubbed = Scrubber.scrub(response, hide_users)
+  expect scrubbed.table.restore(scrubbed.snapshot, show_users) == response
 }
