@@ -1,5 +1,5 @@
 import json { Json, Tree }
-import scrub { IdPlaceholder, Restorer, Scrubber, TimePlaceholder, Visitor }
+import scrub { IdPlaceholder, Restorer, Scrubber, TimePlaceholder, Visitor, id, time }
 
 data Note<Id: Owned, Time: Owned> { id: Id, written_at: Time, text: Text }
 
@@ -49,4 +49,31 @@ test "an ordinary object that has a placeholder's member among others is restore
   response = json.parse(`["usr_81",{"<id>":1,"name":"Ann"}]`).tree()
   scrubbed = Scrubber.scrub(response, hide_users)
   expect scrubbed.table.restore(scrubbed.snapshot, show_users) == response
+}
+
+// Every object of up to two of these members, which may have the same name.
+fn small_objects() -> List<Text> {
+  var members = List<Text>()
+  for name in ["<id>", "<time>", "number", "name"] {
+    for value in ["1", "2", "0", "-1", "1.5", `"1"`, "null", "[1]"] {
+      members.push("{json.quote(name)}:{value}")
+    }
+  }
+
+  pairs = members.flat_map(first => members.map(second => "{first},{second}"))
+  ([""] + members + pairs).map(inside => "\{{inside}}")
+}
+
+test "JSON is read as a placeholder exactly when it's how that placeholder is written" {
+  for object in small_objects() {
+    expect json.try_decode<IdPlaceholder>(object)
+      == [id(1), id(2)].first_where(it => json.encode(it) == object)
+    expect json.try_decode<TimePlaceholder>(object)
+      == [time(1), time(2)].first_where(it => json.encode(it) == object)
+  }
+}
+
+test "any placeholder reads back, however its JSON is spaced" (number: scrub.Number) {
+  pair = (id(number), time(number))
+  expect json.decode<(IdPlaceholder, TimePlaceholder)>(json.pretty(json.encode(pair))) == pair
 }
