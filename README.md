@@ -50,7 +50,7 @@ demo/main.stet is a whole program, which scrubs a workflow's history of UUIDs an
 A scrub costs two walks, a sort of the times and a hash lookup for each identifier. A million events take about a quarter of a second.
 
 ## Placeholders
-Placeholders have types of their own, `IdPlaceholder` and `TimePlaceholder`, so no ordinary data can equal one. They print as `<id 1>` and `<time 1>`, while a text inside a record or a list prints in quotes. In JSON they're `{"<id>":1}` and `{"<time>":1}`. A walk that pastes them into plain text gives up that distinction.
+Placeholders have types of their own, `IdPlaceholder` and `TimePlaceholder`, so no ordinary data can equal one. They print as `<id 1>` and `<time 1>`, while a text inside a record or a list prints in quotes. In JSON they're `{"<id>":1}` and `{"<time>":1}`, and an object with any other member isn't read as one. A walk that pastes them into plain text gives up that distinction.
 
 ## Writing a walk
 - **Visit fields in an order that doesn't depend on the identifiers and times.** Don't sort by them. If a list's or a Map's order varies from run to run, sort it by ordinary data before you scrub it. The package can't check this.

@@ -25,8 +25,34 @@ TimePlaceholder is Shown {
 }
 
 // In JSON they're objects, such as {"<id>":1}, since a string would look like an ordinary one.
-IdPlaceholder is Json { number as "<id>" }
-TimePlaceholder is Json { number as "<time>" }
+// They're written as cases, because a record's reader would accept an object with other members.
+type WrittenId = numbered(Number)
+type WrittenTime = numbered(Number)
+
+pub WrittenId is Json { numbered as "<id>" }
+pub WrittenTime is Json { numbered as "<time>" }
+
+pub IdPlaceholder is StandIn {
+  is_lossless = true
+
+  fn stand_in(self) -> WrittenId { :numbered(@number) }
+
+  fn from_stand_in(take written: WrittenId) -> IdPlaceholder? {
+    :numbered(number) = written
+    id(number)
+  }
+}
+
+pub TimePlaceholder is StandIn {
+  is_lossless = true
+
+  fn stand_in(self) -> WrittenTime { :numbered(@number) }
+
+  fn from_stand_in(take written: WrittenTime) -> TimePlaceholder? {
+    :numbered(number) = written
+    time(number)
+  }
+}
 
 // These two are for writing the snapshot that a test expects.
 pub fn id(number: Number) -> IdPlaceholder { IdPlaceholder { number } }

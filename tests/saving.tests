@@ -77,3 +77,6 @@ test "any placeholder reads back, however its JSON is spaced" (number: scrub.Num
   pair = (id(number), time(number))
   expect json.decode<(IdPlaceholder, TimePlaceholder)>(json.pretty(json.encode(pair))) == pair
 }
+
+// A case that holds nothing is written as its name, but a placeholder never is.
+expect json.try_decode<IdPlaceholder>(each(`"<id>"`, `["<id>",1]`)) is none
