@@ -69,7 +69,7 @@ The package can't prove anything about your walk. So its real calls are proved (
 For both:
 - Two values have the same snapshot exactly when they differ only by a one-to-one renaming of identifiers and a retiming that keeps order and ties. In a tree, those go by the keys.
 - Identifiers are numbered from 1 by first appearance, and times from 1 by rank, with no gaps. The notes and the shape are left as they were.
-- No value is refused, and the table restores it exactly, with each field's own spelling. Neither call panics, unless a tree is so deep that the walk runs out of stack.
+- No value is refused, and the table restores it exactly, with each field's own spelling.
 
 For the list, when you pass its fields as `listed`:
 - The walk never sees a repeat or an order that its fields don't have, and the snapshot is the same.
@@ -81,6 +81,8 @@ For the tree:
 - A walk that visits one tree on its first run and another on its second is refused exactly when their keys differ in number, contents or order.
 
 For a list of floats, `scrub` fails exactly when one is a NaN, and names the first. Otherwise the placeholders keep the floats' order and ties.
+
+None of those calls panics, unless a tree is so deep that the walk runs out of stack.
 
 **Where the proofs stop.** They say nothing of other types of field or key, other shapes of value, a key function that fails, or running out of memory. Nor do they say that your walk keeps all of your data, or that its order is independent of the identifiers and times. Nothing checks those two.
 

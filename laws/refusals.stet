@@ -20,6 +20,7 @@ pub fn snapshot_of_unsteady(first: Plan, second: Plan) -> PlanSnapshot {
     == (ids_in(first).map(name => name.key) == id_keys
       and times_in(first).map(at => at.key) == time_keys)
   claim succeeds or fails :unsteady_walk
+  claim never panics except ["deep recursion"]
 
   // So however it strays, no snapshot shows a repeat or an order that its own fields don't have.
   claim if succeeds { keeps_repeats(id_keys, ids_in(result).map(id => id.number)) }

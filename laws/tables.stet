@@ -9,6 +9,7 @@ pub fn snapshot_and_identifiers(plan: Plan) -> (PlanSnapshot, Map<IdPlaceholder,
   claim succeeds and every i, entry in result.1.entry_list() { entry.key.number == i + 1 }
   claim succeeds and every i, id in ids { result.1.get(id)?.key == ids_in(plan)[i].key }
   claim succeeds and every i, id in ids { ids[..i].has(id) or result.1.get(id) == ids_in(plan)[i] }
+  claim never panics except ["deep recursion"]
 
   scrubbed = Scrubber.scrub_by(plan, scrub_job, name => name.key, at => at.key)
   legend = scrubbed.table.identifiers()
@@ -43,6 +44,7 @@ pub fn snapshot_and_timestamps(plan: Plan) -> (PlanSnapshot, Map<TimePlaceholder
   claim succeeds and every i, at in times { result.1.get(at)?.key == times_in(plan)[i].key }
   claim succeeds
     and every i, at in times { times[..i].has(at) or result.1.get(at) == times_in(plan)[i] }
+  claim never panics except ["deep recursion"]
 
   scrubbed = Scrubber.scrub_by(plan, scrub_job, name => name.key, at => at.key)
   (scrubbed.snapshot, scrubbed.table.timestamps())
