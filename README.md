@@ -50,11 +50,13 @@ demo/main.stet is a whole program, which scrubs a workflow's history of UUIDs an
 A scrub costs two walks, a sort of the times and a hash lookup for each identifier. A million events take about a quarter of a second.
 
 ## Placeholders
-Placeholders have types of their own, `IdPlaceholder` and `TimePlaceholder`, so no ordinary data can equal one. They print as `<id 1>` and `<time 1>`, while a text inside a record or a list prints in quotes. In JSON they're `{"<id>":1}` and `{"<time>":1}`, and an object with any other member isn't read as one. A walk that pastes them into plain text gives up that distinction.
+Placeholders have types of their own, `IdPlaceholder` and `TimePlaceholder`, so no ordinary data can equal one. They print as `<id 1>` and `<time 1>`, while a text inside a record or a list prints in quotes. In JSON they're `{"<id>":1}` and `{"<time>":1}`, and an object with any other member isn't read as one. A walk that pastes them into plain text gives up that distinction. So does one that pastes them into a `json.Tree`, if your own data can hold exactly such an object.
 
 ## Writing a walk
+Identifiers have one order and times have another. Wherever this page says "the same order", it doesn't matter how the two kinds are interleaved.
+
 - **Visit fields in an order that doesn't depend on the identifiers and times.** Don't sort by them. If a list's or a Map's order varies from run to run, sort it by ordinary data before you scrub it. The package can't check this.
-- **Keep everything else.** What a walk drops is missing from the snapshot, and can't be restored. A Map loses an entry if two of its keys get the same placeholder, as "AB" and "ab" do when case is ignored, so return a list of pairs there.
+- **Keep everything else.** What a walk drops is missing from the snapshot, and can't be restored. A Map loses an entry if two of its keys get the same placeholder, as "AB" and "ab" do when case is ignored, so return a list of pairs there. Otherwise a change to the lost entry won't show. To catch any such loss, have your test expect that `restore` gives the value back.
 - **Restoring goes by order too.** Maps are `==` in any order, so an equal snapshot can still fail with `WrongTable`, or swap two spellings of one identifier. A walk that visits a Map in the order of its ordinary data avoids both.
 - **Don't choose fields by their placeholders.** The walk runs twice, and the first run only lists the fields, so its placeholders are provisional and its result is dropped. If the two runs visit different fields, or the same ones in another order, the scrub fails with `:unsteady_walk`. Fields with equal keys count as the same.
 - **List the fields yourself if the walk relies on its placeholders.** The first run's just count up, so they don't show repeats or order. A walk would panic there if it looked up a reference by its placeholder, or built a type with a rule such as `where start <= end`. So pass every field, in the order that the walk visits them, as in `Scrubber.scrub(order, walk, listed: Fields { ids: [order.number] + order.lines })`. The walk then only sees the final placeholders. If the list is wrong they're wrong too, and unless the walk stops at one first, the scrub fails with `:unsteady_walk`.
@@ -91,5 +93,6 @@ None of those calls panics, unless a tree is so deep that the walk runs out of s
 **Only tested:**
 - Other types and shapes: Maps, optional fields, UUIDs and clock times. A history with several kinds of event, and a tree with a generic walk, are compared with slow, plain models.
 - That a failure of your key or your walk reaches you.
-- Printing and JSON, and so that a placeholder can be told from ordinary text there.
+- Printing and JSON, and so that a placeholder can be told from ordinary text and objects there.
+- `listed` with your own keys or a NaN, and snapshot types that have a `where`.
 - The cost. On 100,000 events, each call has to stay within 8 times a bare sort and lookup of as many shuffled fields. A million events are also scrubbed and restored.

@@ -51,6 +51,13 @@ test "an ordinary object that has a placeholder's member among others is restore
   expect scrubbed.table.restore(scrubbed.snapshot, show_users) == response
 }
 
+test "in untyped JSON, an ordinary object that's exactly a placeholder's passes for one" {
+  scrubbed = Scrubber.scrub(json.parse(`["usr_81",{"<id>":1}]`).tree(), hide_users)
+  repeated = Scrubber.scrub(json.parse(`["usr_81","usr_81"]`).tree(), hide_users)
+  expect scrubbed.snapshot == repeated.snapshot
+  expect scrubbed.table.restore(scrubbed.snapshot, show_users) fails scrub.WrongTable {}
+}
+
 // Every object of up to two of these members, which may have the same name.
 fn small_objects() -> List<Text> {
   var members = List<Text>()

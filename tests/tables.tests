@@ -47,6 +47,13 @@ test "a table fills its own fields into another run's snapshot, and keeps edits 
     == [:started("a", 9), :noted("edited"), :spawned("a", "b"), :woke(3)]
 }
 
+test "identifiers and times each have their own order, however they're interleaved" {
+  events: List<Event<Text, Int>> = [:spawned("a", "b"), :woke(3)]
+  table = Scrubber<Text, Int>.scrub(events, walk).table
+  swapped: List<Event<IdPlaceholder, TimePlaceholder>> = [:woke(time(1)), :spawned(id(1), id(2))]
+  expect table.restore(swapped, walk) == [:woke(3), :spawned("a", "b")]
+}
+
 test "the table lists what each placeholder stands for, in order, as it was first spelled" {
   events: List<Event<Text, Int>> = [:started("Z", 5999), :started("a", 1000), :started("z", 5000)]
   table =
