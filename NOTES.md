@@ -1,12 +1,8 @@
 # Notes
 
 ## Open questions about the spec
-- **Should every scrub have to list its fields?** The spec has the user bring functions that list and replace them. Here one walk does both, unless the user passes `listed`. No rank is known during its first run, so without `listed` a walk still panics if its result's type has a `where` about repeats or order. Requiring a list would rule that out, but would break every caller and double what most have to write.
-- **Should a scrub refuse a walk that loses data?** Here it can't tell. With case ignored, a walk that keys a Map by placeholders gives {"AB": 1, "ab": 2} and {"AB": 99, "ab": 2} the same snapshot, and only `restore` then fails. To refuse it, every scrub would have to take a reverse walk, restore the value and compare it.
-- **Should the package scrub untyped JSON itself?** Here that's left to the user's walk. If it pastes placeholders into a `json.Tree`, an ordinary `{"<id>":1}` passes for one. A walk of the package's own could escape such objects.
-- **How does the user bring equality and order?** The spec doesn't say. Here they are the types' own `==` and `<`, or those of a key that the user works out from each field. A key can't give an inconsistent equality, and lets identifiers be looked up by hash. A bare comparison function isn't accepted.
-- **What is "the original" when equal identifiers or tied times are spelled differently?** Here it's the exact value: each field gets its own spelling back.
-- **Should a table restore every snapshot that's `==` to its own?** The spec only promises the one that it was returned with. Here a Map that's equal, but whose placeholders the walk meets in another order, fails with `WrongTable`. If the placeholders that moved are equal, it's accepted, and two spellings of one identifier swap places without warning. Order is all that says which spelling belongs to which field, and all that shows a reversed pair of times to be another snapshot.
+- **Are the placeholders in two tied members' values "ordinary data"?** Here their kind and place are, and their numbers aren't. So `{"id":7}` and `{"id":"7"}` don't tie, since the snapshot shows that difference on every run. Values that differ only in their times do tie, and keep their given order, as the ticket says. Sorting those by rank would steady more snapshots.
+- **How large can a numeric time be?** The ticket gives no limit. Here one that's 10^29 seconds or more from 1970 can't be read, so a "never" that's written as 1e308 fails.
 
 ## Rules that must always hold
 1. A run that only has fresh identifiers, and other times in the same order, gives me the same snapshot.
@@ -16,9 +12,31 @@
 5. My ordinary data is never changed, and never mistaken for a placeholder.
 6. The table gives me back exactly the value that I scrubbed.
 7. Scrubbing a large value costs about as much as sorting its times and looking up its identifiers.
+8. Two JSON documents share a snapshot only if they differ in nothing but spacing, escapes, member order, a one-to-one renaming of identifiers and a retiming that keeps order and ties. No ordinary text or object ever passes for a placeholder.
+9. Those differences alone never change my JSON snapshot, so long as numbers stay numbers and strings stay strings, and apart from the order of members that tie in both name and ordinary data.
+10. The table gives me back my JSON document, with each identifier and time spelled as it was, and the cost stays near that of reading, sorting and writing it.
+11. No JSON text makes a scrub or a restore panic.
 
 ## Other rules
+The owner has settled these five:
+- Listing a value's fields is optional. Without `listed`, a walk panics if its result's type has a `where` about repeats or order.
+- A user's own walk must keep its data. A scrub doesn't refuse one that loses some.
+- Equality and order are the types' own `==` and `<`, or those of a key that the user works out from each field. A bare comparison function isn't accepted.
+- "The original" is the exact value: each field gets its own spelling back.
+- A table restores by order. A Map that's equal to its snapshot, but whose placeholders the walk meets in another order, fails with `WrongTable`, or swaps two spellings if the placeholders that moved are equal.
+
+For any value:
 - A table is matched to a snapshot by its placeholders alone, in the order that the walk visits them, with identifiers and times each in their own order. So it also accepts another run's snapshot, or one whose ordinary data was edited, if it has the same placeholders in the same order, and fills in its own identifiers and times.
 - Where fields that share a placeholder are spelled differently, `identifiers()` and `timestamps()` show the first that the walk visited.
 - Float times may be infinite, and 0.0 ties with -0.0. Of several NaNs, the failure names the first that the walk visited.
 - If the walk visits other spellings than were listed, by the user or by its first run, the table keeps those of the run that made the snapshot.
+
+For JSON text:
+- One leading byte-order mark is skipped, and isn't restored.
+- An empty array or object is written on one line, and a snapshot has no newline at its end.
+- A listed identifier that only contains a UUID, such as "order-" and then one, is an identifier of its own, whose case matters.
+- The number 7.0 is a different identifier from 7, since its text is.
+- A time's T and Z may be in lower case, and a space may replace the T, as RFC 3339 allows. An offset needs its colon and its minutes.
+- A leap second is read only at 23:59:60 UTC on a month's last day, and ranks between the seconds on either side of it.
+- Zeros after a time's ninth decimal place don't make it finer than a nanosecond.
+- Of several faults, a name in both lists is reported first, then bad syntax or depth, and then the first in the document's own order.
