@@ -1,0 +1,149 @@
+// Picks out a JSON document's volatile fields, and puts its members in an order that doesn't depend
+// on them.
+
+import json { Members, Node }
+import ./instants { Instant, TimeUnit }
+import ./parsing { JsonError, path_to }
+import ./uuids
+
+// A volatile field as it was written: a string's contents, or a number's digits.
+pub data Spelling { text: Text, is_number: Bool = false }
+
+pub data Time { spelling: Spelling, instant: Instant }
+
+// A name or an unlisted string. It's sorted by `zeroed`, in which each UUID is all zeros.
+pub data Passage { text: Str, zeroed: Text }
+
+pub data Member { name: Passage, value: Value }
+
+pub type Value =
+  | keyword(Str)
+  | number(Str)
+  | text(Passage)
+  | id(Spelling)
+  | time(Time)
+  | list(List<Value>)
+  | object(List<Member>)
+
+// What the strings and numbers in a member are.
+type Role = ordinary | id | time
+
+pub type Reader { roles: Map<Text, Role>, unit: TimeUnit }
+
+pub fn Reader.new(ids: [Text], times: [Text], unit: TimeUnit) -> Reader fails JsonError {
+  var roles = Map.of(ids, name => (name, Role.id))
+  for name in times {
+    if roles.get(name) == :id { fail JsonError.listed_twice(name) }
+    roles[name] = :time
+  }
+
+  Reader { roles, unit }
+}
+
+pub fn Reader.read(self, document: Node) -> Value fails JsonError { @read_as(:ordinary, document) }
+
+fn Reader.read_as(self, role: Role, node: Node) -> Value fails JsonError {
+  // allow(may-not-terminate): each call goes a level down, and `parse` limits the levels.
+  match (node.value(), role) {
+    (:null, _) => :keyword("null")
+    (:bool(is_true), _) => :keyword(if is_true { "true" } else { "false" })
+    (:number(digits), :ordinary) => :number(digits)
+    (:number(digits), :id) => :id(Spelling { text: digits, is_number: true })
+    (:number(digits), :time) => :time(@read_time(Spelling { text: digits, is_number: true }, node))
+    (:text(text), :ordinary) => :text(Passage { text, zeroed: uuids.zeroed(text) })
+    (:text(text), :id) => :id(Spelling { text })
+    (:text(text), :time) => :time(@read_time(Spelling { text }, node))
+    (:list(items), _) => :list(items.map(item => @read_as(role, item)))
+    (:object(members), _) => :object(@read_members(members))
+    (:missing | :raw, _) => panic("the whole document was parsed")
+  }
+}
+
+fn Reader.read_time(self, take spelling: Spelling, node: Node) -> Time fails JsonError {
+  instant = {
+    if spelling.is_number {
+      instants.from_number(spelling.text, @unit)
+    } else {
+      instants.from_text(spelling.text)
+    }
+  } catch e {
+    fail match e {
+      :unreadable => JsonError.unreadable_time(path_to(node))
+      :too_fine => JsonError.time_too_fine(path_to(node))
+    }
+  }
+
+  Time { spelling, instant }
+}
+
+fn Reader.read_members(self, given: Members) -> List<Member> fails JsonError {
+  var members = List<Member>(), names = Map<Text, Str>()
+  for member in given {
+    name = member.name
+
+    // Escaping keeps other names apart, so only a UUID's case can be lost.
+    lowered = uuids.lowered(name)
+    if names.get(lowered) is some(earlier) {
+      path = path_to(member.value)
+      fail if earlier == name {
+        JsonError.repeated_name(path)
+      } else {
+        JsonError.names_scrubbed_alike(path)
+      }
+    }
+
+    names[lowered] = name
+    members.push(Member {
+      name: Passage { text: name, zeroed: uuids.zeroed(name) },
+      value: @read_as(@roles.get(name) else :ordinary, member.value),
+    })
+  }
+
+  // The sort is stable, so members that tie keep their given order.
+  members.sort_with((a, b) => compare_members(a, b) < 0)
+  members
+}
+
+// These return a number below, at or above 0, and stop at the first difference. They look at all
+// that a snapshot shows, apart from its placeholders' numbers.
+
+fn compare_members(a: Member, b: Member) -> Int {
+  by_name = compare_texts(a.name.zeroed, b.name.zeroed)
+  if by_name != 0 { by_name } else { compare(a.value, b.value) }
+}
+
+fn compare(a: Value, b: Value) -> Int {
+  match (a, b) {
+    (:keyword(x), :keyword(y)) | (:number(x), :number(y)) => compare_texts(x, y)
+    (:text(x), :text(y)) => compare_texts(x.zeroed, y.zeroed)
+    (:list(xs), :list(ys)) => compare_lists(xs, ys, compare)
+    (:object(xs), :object(ys)) => compare_lists(xs, ys, compare_members)
+    else => kind_order(a) - kind_order(b)
+  }
+}
+
+fn kind_order(value: Value) -> Int {
+  match value {
+    :keyword(_) => 0
+    :number(_) => 1
+    :text(_) => 2
+    :id(spelling) => if spelling.is_number { 3 } else { 4 }
+    :time(time) => if time.spelling.is_number { 5 } else { 6 }
+    :list(_) => 7
+    :object(_) => 8
+  }
+}
+
+fn compare_lists<T>(a: [T], b: [T], compare_items: fn(T, T) -> Int) -> Int {
+  for at in 0..min(a.size, b.size) {
+    order = compare_items(a[at], b[at])
+    if order != 0 { return order }
+  }
+
+  a.size - b.size
+}
+
+// UTF-8's bytes sort as its code points do.
+fn compare_texts(a: Str, b: Str) -> Int {
+  if a == b { 0 } else if a < b { -1 } else { 1 }
+}
