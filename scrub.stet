@@ -3,7 +3,13 @@
 
 pub module
 
+part json_text
+
 import json { Json }
+import ./documents/instants
+import ./documents/parsing
+import ./documents/snapshots
+import ./documents/values
 import ./numbering
 
 pub type Number = numbering.Number

@@ -9,6 +9,11 @@ import ./uuids
 // A volatile field as it was written: a string's contents, or a number's digits.
 pub data Spelling { text: Text, is_number: Bool = false }
 
+// Two identifiers are the same if this is.
+pub fn Spelling.as_identifier(self) -> Text {
+  if uuids.is_uuid(@text) { @text.lower_ascii() } else { @text }
+}
+
 pub data Time { spelling: Spelling, instant: Instant }
 
 // A name or an unlisted string. It's sorted by `zeroed`, in which each UUID is all zeros.

@@ -1,0 +1,47 @@
+// Scrubs JSON text, with no type or walk from the user. The details are in documents/.
+part of scrub
+
+pub type JsonError = parsing.JsonError
+pub type TimeUnit = instants.TimeUnit
+
+pub data ScrubbedJson { snapshot: Text, table: JsonTable }
+
+// What a JSON snapshot's placeholders replaced.
+pub type JsonTable { fields: Table<values.Spelling, values.Time> }
+
+// Returns the document's snapshot, as sorted and indented JSON text, and its table. It replaces the
+// strings and numbers in the members that `ids` and `times` name, and every UUID elsewhere. A time
+// is an RFC 3339 string, or a number of `time_unit` since 1970.
+pub fn scrub_json(
+  text: Str,
+  ids: [Text] = [],
+  times: [Text] = [],
+  time_unit: TimeUnit = :seconds,
+) -> ScrubbedJson fails JsonError {
+  reader = values.Reader.new(ids, times, time_unit)
+  parsed = parsing.parse(text, parsing.max_depth)
+  document = reader.read(parsed.root())
+  scrubbed = Scrubber<values.Spelling, values.Time>.scrub_by(
+    document,
+    snapshots.write,
+    spelling => spelling.as_identifier(),
+    field => field.instant,
+  ) catch _ {
+    panic("the walk is steady, and an instant is never a NaN")
+  }
+
+  ScrubbedJson {
+    snapshot: take scrubbed.snapshot,
+    table: JsonTable { fields: take scrubbed.table },
+  }
+}
+
+// Returns what each identifier's placeholder stands for, from <id 1> up, as it was first spelled.
+pub fn JsonTable.identifiers(self) -> Map<IdPlaceholder, Text> {
+  Map.of(@fields.identifiers().entry_list(), entry => (entry.key, entry.value.text))
+}
+
+// Returns what each time's placeholder stands for, from <time 1> up, as it was first spelled.
+pub fn JsonTable.timestamps(self) -> Map<TimePlaceholder, Text> {
+  Map.of(@fields.timestamps().entry_list(), entry => (entry.key, entry.value.spelling.text))
+}

@@ -1,0 +1,34 @@
+// Helpers for the tests of JSON text.
+import json
+import scrub { ScrubbedJson, TimeUnit, scrub_json }
+
+pub const a = "3f2b8c1e-9a4d-4e7b-8c21-5d6f7a8b9c0d"
+pub const b = "07bc5e92-1c3a-4f60-b7d4-2e8a91c0f5d3"
+
+// @A and @B stand for two UUIDs, and @a for the first in upper case.
+pub fn with_uuids(text: Str) -> Text {
+  text.replace("@A", a).replace("@a", a.upper_ascii()).replace("@B", b)
+}
+
+pub fn scrubbed(
+  text: Str,
+  ids: [Text] = [],
+  times: [Text] = [],
+  time_unit: TimeUnit = :seconds,
+) -> ScrubbedJson {
+  scrub_json(with_uuids(text), ids, times, time_unit)
+}
+
+// Returns the snapshot without its spacing.
+pub fn snapshot_of(
+  text: Str,
+  ids: [Text] = [],
+  times: [Text] = [],
+  time_unit: TimeUnit = :seconds,
+) -> Text {
+  unspaced(scrubbed(text, ids, times, time_unit).snapshot)
+}
+
+pub fn unspaced(text: Str) -> Text {
+  (json.RawJson.read_json(text) else panic("it's JSON")).json()
+}
