@@ -45,3 +45,10 @@ pub fn JsonTable.identifiers(self) -> Map<IdPlaceholder, Text> {
 pub fn JsonTable.timestamps(self) -> Map<TimePlaceholder, Text> {
   Map.of(@fields.timestamps().entry_list(), entry => (entry.key, entry.value.spelling.text))
 }
+
+// Returns the document that was scrubbed, with no spacing and with its members in the snapshot's
+// order. The snapshot may have been reindented.
+pub fn JsonTable.restore(self, snapshot: Str) -> Text fails WrongTable | JsonError {
+  parsed = parsing.parse(snapshot, parsing.max_depth + 1)
+  @fields.restore(parsed.root(), originals.write)
+}

@@ -10,13 +10,20 @@ pub fn with_uuids(text: Str) -> Text {
   text.replace("@A", a).replace("@a", a.upper_ascii()).replace("@B", b)
 }
 
+// Every document that's scrubbed is also restored, from its snapshot with and without spacing.
 pub fn scrubbed(
   text: Str,
   ids: [Text] = [],
   times: [Text] = [],
   time_unit: TimeUnit = :seconds,
 ) -> ScrubbedJson {
-  scrub_json(with_uuids(text), ids, times, time_unit)
+  document = with_uuids(text)
+  result = scrub_json(document, ids, times, time_unit)
+  for snapshot in [result.snapshot, unspaced(result.snapshot)] {
+    expect json.equals(result.table.restore(snapshot), document)
+  }
+
+  result
 }
 
 // Returns the snapshot without its spacing.

@@ -1,0 +1,54 @@
+import json
+import scrub { WrongTable }
+import ./responses { scrubbed, with_uuids }
+
+const order = `{"url":"/o/@A","id":["@a",7,"7"],"at":[1e1,"1970-01-01t01:00:05+01:00"]}`
+
+fn restored(text: Str) -> Text { scrubbed(order, ["id"], ["at"]).table.restore(text) }
+
+const snapshot =
+  `{"at":[{"<time>":2},"<time 1>"],"id":["<id 1>",{"<id>":2},"<id 2>"],"url":"/o/<id 1>"}`
+
+test "each field gets its own spelling back, however the snapshot is spaced and escaped" {
+  text = each(
+    snapshot,
+    json.pretty(snapshot, "\t").replace("\n", "\r\n"),
+    snapshot.replace("<", `\u003c`),
+  )
+  expect restored(text)
+    == with_uuids(`{"at":[1e1,"1970-01-01t01:00:05+01:00"],"id":["@a",7,"7"],"url":"/o/@A"}`)
+}
+
+test "a snapshot whose ordinary data was edited is restored with those edits" {
+  expect restored(snapshot.replace("/o/", "<!id 9>/")).ends_with(with_uuids(`"<id 9>/@A"}`))
+}
+
+test "the wrong placeholders are refused" {
+  (right, wrong) = each(
+    ("/o/<id 1>", "/o/<id 2>"),
+    ("/o/<id 1>", "/o/"),
+    ("/o/<id 1>", "/o/<!id 1>"),
+    ("/o/<id 1>", "/o/<time 1>"),
+    ("/o/<id 1>", "/o/<id 1><id 1>"),
+    ("/o/<id 1>", "/o/<id 0>"),
+    ("/o/<id 1>", "/o/<id 01>"),
+    ("/o/<id 1>", "/o/<id 99999999999999999999>"),
+    (`{"<time>":2},"<time 1>"`, `{"<time>":1},"<time 2>"`),
+    (`{"<time>":2}`, `"<time 2>"`),
+    (`"<id 2>"`, `{"<id>":2}`),
+    (`{"<id>":2}`, `{"<id>":2.0}`),
+    (`{"<id>":2}`, `{"<id>":-2}`),
+    (`{"<id>":2}`, `{"<id>":2,"n":1}`),
+  )
+  expect restored(snapshot.replace(right, wrong)) fails WrongTable {}
+}
+
+test "a damaged snapshot says where its fault is" {
+  expect restored("\{\n\"at\"}") fails :not_json(2, 5)
+  expect restored(`{"m":{"n":1,"n":2}}`) fails :repeated_name("m.n")
+  expect restored("[".repeat(102) + "]".repeat(102)) fails :too_deep
+}
+
+test "a member that's named like a placeholder can be listed" {
+  _ = scrubbed(each(`{"<id>":7}`, `{"<id>":{"<id>":7}}`, `{"<time>":{"<!id>":7}}`), ["<id>"])
+}
