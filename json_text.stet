@@ -31,14 +31,14 @@ pub fn scrub_json(
   }
 
   ScrubbedJson {
-    snapshot: take scrubbed.snapshot,
+    snapshot: halves.show(scrubbed.snapshot),
     table: JsonTable { fields: take scrubbed.table },
   }
 }
 
 // Returns what each identifier's placeholder stands for, from <id 1> up, as it was first spelled.
 pub fn JsonTable.identifiers(self) -> Map<IdPlaceholder, Text> {
-  Map.of(@fields.identifiers().entry_list(), entry => (entry.key, entry.value.text))
+  Map.of(@fields.identifiers().entry_list(), entry => (entry.key, halves.show(entry.value.text)))
 }
 
 // Returns what each time's placeholder stands for, from <time 1> up, as it was first spelled.
@@ -50,5 +50,5 @@ pub fn JsonTable.timestamps(self) -> Map<TimePlaceholder, Text> {
 // order. The snapshot may have been reindented.
 pub fn JsonTable.restore(self, snapshot: Str) -> Text fails WrongTable | JsonError {
   parsed = parsing.parse(snapshot, parsing.max_depth + 1)
-  @fields.restore(parsed.root(), originals.write)
+  halves.show(@fields.restore(parsed.root(), originals.write))
 }

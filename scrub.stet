@@ -6,6 +6,7 @@ pub module
 part json_text
 
 import json { Json }
+import ./documents/halves
 import ./documents/instants
 import ./documents/originals
 import ./documents/parsing

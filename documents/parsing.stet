@@ -2,6 +2,7 @@
 
 import json { Doc, Node }
 import scan
+import ./halves
 
 // A snapshot can be one level deeper, since a number may become an object.
 pub const max_depth = 100
@@ -33,8 +34,16 @@ JsonError is Shown {
   }
 }
 
-// Finding a repeated name is left to the caller, since std's parser doesn't say where it is.
+// The strings in the result have their halves of surrogate pairs hidden. The text is first parsed
+// as it was given, so that a fault's position is right.
 pub fn parse(text: Str, levels: Int) -> Doc fails JsonError {
+  document = parse_as_given(text, levels)
+  hidden = halves.hide(text)
+  if hidden == text { document } else { parse_as_given(hidden, levels) }
+}
+
+// Finding a repeated name is left to the caller, since std's parser doesn't say where it is.
+fn parse_as_given(text: Str, levels: Int) -> Doc fails JsonError {
   json.parse_with(text, json.Options { max_depth: levels, allow_duplicates: true }) catch e {
     if e.cause is :too_deep { fail JsonError.too_deep }
     if e.cause is :too_large { fail JsonError.too_large }
@@ -43,4 +52,4 @@ pub fn parse(text: Str, levels: Int) -> Doc fails JsonError {
   }
 }
 
-pub fn path_to(node: Node) -> Text { node.error("is at fault").path }
+pub fn path_to(node: Node) -> Text { halves.show(node.error("is at fault").path) }

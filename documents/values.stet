@@ -2,6 +2,7 @@
 // on them.
 
 import json { Members, Node }
+import ./halves
 import ./instants { Instant, TimeUnit }
 import ./parsing { JsonError, path_to }
 import ./uuids
@@ -36,10 +37,11 @@ type Role = ordinary | id | time
 pub type Reader { roles: Map<Text, Role>, unit: TimeUnit }
 
 pub fn Reader.new(ids: [Text], times: [Text], unit: TimeUnit) -> Reader fails JsonError {
-  var roles = Map.of(ids, name => (name, Role.id))
+  var roles = Map.of(ids, name => (halves.hide_in_text(name), Role.id))
   for name in times {
-    if roles.get(name) == :id { fail JsonError.listed_twice(name) }
-    roles[name] = :time
+    key = halves.hide_in_text(name)
+    if roles.get(key) == :id { fail JsonError.listed_twice(name) }
+    roles[key] = :time
   }
 
   Reader { roles, unit }

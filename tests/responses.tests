@@ -20,10 +20,16 @@ pub fn scrubbed(
   document = with_uuids(text)
   result = scrub_json(document, ids, times, time_unit)
   for snapshot in [result.snapshot, unspaced(result.snapshot)] {
-    expect json.equals(result.table.restore(snapshot), document)
+    expect is_same_value(result.table.restore(snapshot), document)
   }
 
   result
+}
+
+// `json.equals` keeps numbers' spellings apart, but only `normalize` takes halves of surrogate
+// pairs.
+fn is_same_value(x: Str, y: Str) -> Bool {
+  json.normalize(x) == json.normalize(y) and (json.has_lone_surrogate(x) or json.equals(x, y))
 }
 
 // Returns the snapshot without its spacing.
