@@ -30,6 +30,9 @@ pub fn scrub_json(
     panic("the walk is steady, and an instant is never a NaN")
   }
 
+  // Indenting can grow a document past what the parser takes, and then it couldn't be restored.
+  if scrubbed.snapshot.size > json.max_size { fail JsonError.too_large }
+
   ScrubbedJson {
     snapshot: halves.show(scrubbed.snapshot),
     table: JsonTable { fields: take scrubbed.table },
