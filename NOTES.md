@@ -2,7 +2,7 @@
 
 ## Open questions about the spec
 - **Are the placeholders in two tied members' values "ordinary data"?** Here their kind and place are, and their numbers aren't. So `{"id":7}` and `{"id":"7"}` don't tie, since the snapshot shows that difference on every run. Values that differ only in their times do tie, and keep their given order, as the ticket says. Sorting those by rank would steady more snapshots.
-- **How large can a numeric time be?** The ticket gives no limit. Here one that's 10^29 seconds or more from 1970 can't be read, so a "never" that's written as 1e308 fails.
+- **How large can a numeric time be?** The ticket gives no limit. Here one that's over about 1.7 × 10^29 seconds from 1970 can't be read, so a "never" that's written as 1e308 fails.
 
 ## Rules that must always hold
 1. A run that only has fresh identifiers, and other times in the same order, gives me the same snapshot.

@@ -21,6 +21,11 @@ fn escape_tail(tail: Str) -> Text {
   if is_lookalike(tail) { "!" + tail } else { tail }
 }
 
+// No ordinary text passes for a placeholder, or for other ordinary text.
+pub proof fn escaped_tail_reads_back(tail: Str) {
+  claim read_tail(escape_tail(tail)) is :ordinary(text) and text == tail
+}
+
 fn read_tail(tail: Str) -> Tail {
   if tail.strip_prefix("!") is some(unescaped) and is_lookalike(unescaped) {
     return :ordinary(unescaped)
@@ -73,4 +78,10 @@ pub fn escape_name(name: Str) -> Text {
 
 pub fn unescape_name(name: Str) -> Text {
   if is_lookalike_name(name) and name.strip_prefix("<!") is some(tail) { "<" + tail } else { name }
+}
+
+// No ordinary object passes for a placeholder, or for another ordinary object.
+pub proof fn escaped_name_reads_back(name: Str) {
+  claim kind_named(escape_name(name)) is none
+  claim unescape_name(escape_name(name)) == name
 }

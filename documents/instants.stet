@@ -23,11 +23,10 @@ const minutes_in_day = 24 * 60
 const days_in_400_years = 146_097
 const decimal_digits = ascii_set("0123456789")
 
-// An i128 holds any count of nanoseconds that has this many digits.
-const max_digits = 38
-
 // Reads a valid JSON number, such as -1.5e3, as that many units since 1970.
 pub fn from_number(number: Str, unit: TimeUnit) -> Instant fails BadTime {
+  claim never panics
+
   (mantissa, written_exponent) = number.trim_prefix("-").cut_in(ascii_set("eE"))
   (whole, written_fraction) = mantissa.cut('.')
   fraction = written_fraction else ""
@@ -41,18 +40,31 @@ pub fn from_number(number: Str, unit: TimeUnit) -> Instant fails BadTime {
   }
 
   // In nanoseconds, it's the significant digits and then this many zeros.
-  zeros =
+  var zeros =
     i128(exponent) + unit.places + digits.size - digits.trim_end_chars("0").size - fraction.size
   if zeros < 0 { fail BadTime.too_fine }
-  if zeros + significant.size > max_digits { fail BadTime.unreadable }
 
-  var nanos = i128.parse(significant) catch _ { fail BadTime.unreadable }
-  for _ in 0..Int(zeros) { nanos *= 10 }
-  Instant { nanos: if number.starts_with("-") { -nanos } else { nanos } }
+  // An i128 of nanoseconds runs out some 10^29 seconds from 1970.
+  sign = if number.starts_with("-") { "-" } else { "" }
+  var nanos = i128.parse(sign + significant) catch _ { fail BadTime.unreadable }
+  while zeros > 0 {
+    nanos = nanos.checked_mul(10) else fail BadTime.unreadable
+    zeros -= 1
+  }
+
+  Instant { nanos }
 }
 
 // Reads an RFC 3339 date and time, such as 2027-01-06T11:00:00.5+01:00.
 pub fn from_text(text: [u8]) -> Instant fails BadTime {
+  claim never panics
+
+  // Outside a leap second, it's the instant that std's definition of RFC 3339 gives.
+  tested claim if succeeds and result.leap == 0 {
+    time.parsed_timestamp(text) is some((whole, part, _))
+      and result.nanos == whole * 1_000_000_000 + part
+  }
+
   if text.size < 20 or text[10] is not 'T' | 't' | ' ' or text[16] != ':' {
     fail BadTime.unreadable
   }

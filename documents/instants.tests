@@ -22,7 +22,13 @@ expect from_number("1.0000001", :milliseconds) fails :too_fine
 
 test "a number is never rounded or clamped" {
   too_fine = ["1.0000000001", "-1e-10", "1e-9223372036854775808", "1e-99999999999999999999"]
-  too_large = ["1e29", "-1e308", "1e9223372036854775807", "1e99999999999999999999"]
+  too_large: List<Text> = [
+    "2e29",
+    "9".repeat(39) + "e-9",
+    "-1e308",
+    "1e9223372036854775807",
+    "1e99999999999999999999",
+  ]
   for number in too_fine { expect from_number(number, :seconds) fails :too_fine }
   for number in too_large { expect from_number(number, :seconds) fails :unreadable }
 }

@@ -3,8 +3,23 @@
 const size = 36
 const zeros = "00000000-0000-0000-0000-000000000000"
 
-// Whether a UUID starts here, with no ASCII letter or digit touching either end.
+// A UUID is 8-4-4-4-12 hex digits, with no ASCII letter or digit touching either end.
+spec fn starts_at(text: [u8], at: Int) -> Bool {
+  0 <= at <= text.size - 36
+    and (every i in at..at + 36 {
+      if i - at is 8 | 13 | 18 | 23 {
+        text[i] == '-'
+      } else {
+        text[i] is '0'..='9' | 'a'..='f' | 'A'..='F'
+      }
+    })
+    and (at == 0 or text[at - 1] is not '0'..='9' | 'a'..='z' | 'A'..='Z')
+    and (at + 36 == text.size or text[at + 36] is not '0'..='9' | 'a'..='z' | 'A'..='Z')
+}
+
 fn is_at(text: [u8], at: Size) -> Bool {
+  claim result == starts_at(text, at)
+
   if at > text.size - size { return false }
   if text[at + 8] != '-' or text[at + 13] != '-' or text[at + 18] != '-' or text[at + 23] != '-' {
     return false
@@ -21,12 +36,38 @@ fn is_letter_or_digit(byte: u8) -> Bool { byte.is_letter() or byte.is_digit() }
 
 // Returns where each UUID starts.
 fn find_all(text: [u8]) -> List<Size> {
+  // It finds every UUID and nothing else, in order, and no two overlap.
+  claim every at in 0..text.size { result.has(at) == starts_at(text, at) }
+  claim every start in result { starts_at(text, start) }
+  claim every i in 1..result.size { result[i - 1] + size < result[i] }
+  claim never panics
+
   var starts = List<Size>()
   for at in 0..text.size {
+    invariant every start in starts { start < at and starts_at(text, start) }
+    invariant every i in 0..at { starts.has(i) == starts_at(text, i) }
+    invariant every i in 1..starts.size { starts[i - 1] + size < starts[i] }
+
+    if starts.last() is some(last) {
+      proof no_overlap(text, last, at)
+    }
+
     if is_at(text, at) { starts.push(at) }
   }
 
   starts
+}
+
+// A UUID that began inside another would have a hyphen where that one has none, or the reverse.
+proof fn no_overlap(text: [u8], first: Int, second: Int) {
+  require starts_at(text, first), first < second
+  claim if starts_at(text, second) { first + size < second }
+
+  if starts_at(text, second) and second <= first + size {
+    prove text[second - 1] == '-'
+    prove second - first is 9 | 14 | 19 | 24
+    prove text[second + 4] != '-' and text[second + 8] == '-'
+  }
 }
 
 pub fn is_uuid(text: Str) -> Bool { text.size == size and is_at(text, 0) }
