@@ -1,7 +1,7 @@
 # scrub
 A Stet package for snapshot tests. It replaces a value's identifiers and timestamps with numbered placeholders, so that a run with fresh ones gives the same snapshot. Identifiers are numbered by first appearance, and times by rank, earliest first, with equal times sharing a number. A reference to the wrong record or a reversed pair of times still shows, and durations don't.
 
-Add it with `stet add PATH/TO/THIS/FOLDER local/scrub`. Then write one function, a *walk*, that rebuilds your value and hands each volatile field to a visitor:
+Add it with `stet add PATH/TO/THIS/FOLDER local/scrub`. For JSON text, one call does it all (see "JSON text"). For a value of your own type, write one function, a *walk*, that rebuilds your value and hands each volatile field to a visitor:
 
 ```stet
 import local/scrub { Scrubber, Visitor, id, time }
@@ -50,7 +50,70 @@ demo/main.stet is a whole program, which scrubs a workflow's history of UUIDs an
 A scrub costs two walks, a sort of the times and a hash lookup for each identifier. A million events take about a quarter of a second.
 
 ## Placeholders
-Placeholders have types of their own, `IdPlaceholder` and `TimePlaceholder`, so no ordinary data can equal one. They print as `<id 1>` and `<time 1>`, while a text inside a record or a list prints in quotes. In JSON they're `{"<id>":1}` and `{"<time>":1}`, and an object with any other member isn't read as one. A walk that pastes them into plain text gives up that distinction. So does one that pastes them into a `json.Tree`, if your own data can hold exactly such an object.
+Placeholders have types of their own, `IdPlaceholder` and `TimePlaceholder`, so no ordinary data can equal one. They print as `<id 1>` and `<time 1>`, while a text inside a record or a list prints in quotes. In JSON they're `{"<id>":1}` and `{"<time>":1}`, and an object with any other member isn't read as one. A walk that pastes them into plain text gives up that distinction. So does one that pastes them into a `json.Tree`, if your own data can hold exactly such an object. `scrub_json` escapes both.
+
+## JSON text
+`scrub_json` needs no type and no walk. Give it the names of the members that hold identifiers and times:
+
+```stet
+import json
+import local/scrub { scrub_json }
+
+test "a paid order has a link and a user" {
+  response = `{"url":"/orders/3f2b8c1e-9a4d-4e7b-8c21-5d6f7a8b9c0d","user":7,"paid":"2027-01-06T10:00:00Z"}`
+
+  scrubbed = scrub_json(response, ids: ["user"], times: ["paid"])
+  expect scrubbed.snapshot == """
+    \{
+      "paid": "<time 1>",
+      "url": "/orders/<id 1>",
+      "user": \{
+        "<id>": 2
+      }
+    }
+    """
+
+  expect json.equals(scrubbed.table.restore(scrubbed.snapshot), response)
+}
+```
+
+| Call | What it does |
+|-|-|
+| `scrub_json(text, ids, times, time_unit)` | Returns a `snapshot`, as JSON text, and its `table`. Either list can be left out, and `time_unit` is `:seconds` unless you pass `:milliseconds`. |
+| `table.restore(snapshot)` | Returns the document, without spacing, with each identifier and time spelled as it was. The snapshot may be reindented. It fails with `WrongTable` unless it has the table's placeholders, in the same order, with a number's still an object and a string's still in a string. |
+| `table.identifiers()`, `table.timestamps()` | Build a Map from each placeholder to the text that it first replaced. |
+
+**What's replaced**
+- The string or number in a listed member, at any depth, as one whole field, and likewise the items of an array there. Names match exactly. Null, true and false stay, and an object is searched as usual.
+- Every UUID in any other string or in a member name: 8-4-4-4-12 hex digits, with no ASCII letter or digit touching either end.
+- Identifiers are equal when their text is, so 7 equals "7". Case is ignored only in one that's a UUID. They're numbered as they first appear in the snapshot.
+- Times rank by exact instant, to the nanosecond. A string is an RFC 3339 date and time, and a number counts from 1970. Unlisted times are ordinary data.
+
+**The snapshot** is indented by two spaces, one member or item to a line. Numbers keep their spelling, and the input's spacing and string escapes don't matter. Half of a surrogate pair is kept, and is shown as an escape such as `\ud83d`, in a table too.
+
+**Order.** Arrays keep theirs. Members are sorted by name, by code point, counting each UUID as all zeros. Members that tie are sorted by their values, with the identifiers and times left out. That goes by kind and then by text, so 10 comes before 9.
+
+**The limit:** members that still tie keep their given order. So if an object is keyed by UUIDs, some of its values differ only in identifiers and times, and your service varies their order, then the snapshot can vary too.
+
+**Escapes.** What could pass for a placeholder gets a `!` after its `<`. So does what looks escaped already, and `restore` takes one off again. Anything else stays, such as `"/users/<id>"` or `{"<id>":1,"name":"Ann"}`.
+
+| Ordinary data | Example | In the snapshot |
+|-|-|-|
+| `<id N>` or `<time N>`, for any digits, anywhere in a string or a name | `"see <id 1>"`, `"<!time 2>"` | `"see <!id 1>"`, `"<!!time 2>"` |
+| An object whose only member is a number named `<id>` or `<time>` | `{"<id>":1}`, `{"<!time>":2}` | `{"<!id>":1}`, `{"<!!time>":2}` |
+
+**Failures** are a `JsonError`, which `restore` also gives for a damaged snapshot. A path is written like `log[0].at`, with each name cut to 100 bytes.
+
+| Case | When |
+|-|-|
+| `:not_json(line, column)` | The text isn't JSON. |
+| `:repeated_name(path)` | An object has a name twice. |
+| `:names_scrubbed_alike(path)` | Two of an object's names differ only in a UUID's case. |
+| `:unreadable_time(path)`, `:time_too_fine(path)` | A listed time can't be read, or is finer than a nanosecond. |
+| `:listed_twice(name)` | A name is in both lists. |
+| `:too_deep`, `:too_large` | The document is nested over 100 levels deep, or it or its snapshot is 1 GiB or more, which std's parser doesn't read. |
+
+100,000 records take about a quarter of a second to scrub, which is 2 to 4 times as long as just reading, sorting and writing them.
 
 ## Writing a walk
 Identifiers have one order and times have another. Wherever this page says "the same order", it doesn't matter how the two kinds are interleaved.
@@ -86,6 +149,11 @@ For a list of floats, `scrub` fails exactly when one is a NaN, and names the fir
 
 None of those calls panics, unless a tree is so deep that the walk runs out of stack.
 
+For JSON text, only these parts are proved, and `scrub_json` as a whole is tested:
+- The search for UUIDs finds every one in a text and nothing else, and no two overlap.
+- Once escaped, the text from one `<` up to the next reads back as it was, and never as a placeholder. So does the name of an object's only member. Splitting a string at each `<`, and choosing which objects to escape, are only tested.
+- Reading a time never panics. That it gives the right instant is only tested.
+
 **Where the proofs stop.** They say nothing of other types of field or key, other shapes of value, a key function that fails, or running out of memory. Nor do they say that your walk keeps all of your data, or that its order is independent of the identifiers and times. Nothing checks those two.
 
 **Checked on every call:** that your walk visits fields with the keys that you or its first run listed, in the same order, that no time is a NaN, and that `restore` meets the table's placeholders.
@@ -93,6 +161,7 @@ None of those calls panics, unless a tree is so deep that the walk runs out of s
 **Only tested:**
 - Other types and shapes: Maps, optional fields, UUIDs and clock times. A history with several kinds of event, and a tree with a generic walk, are compared with slow, plain models.
 - That a failure of your key or your walk reaches you.
-- Printing and JSON, and so that a placeholder can be told from ordinary text and objects there.
+- Printing a typed placeholder and writing it as JSON, and so that it can be told from ordinary text and objects there.
 - `listed` with your own keys or a NaN, and snapshot types that have a `where`.
 - The cost. On 100,000 events, each call has to stay within 8 times a bare sort and lookup of as many shuffled fields. A million events are also scrubbed and restored.
+- `scrub_json` and its table: which documents share a snapshot, the order of members, restoring, failures, and that nothing else panics. Random documents are written as two runs of a service would write them, and compared. On 100,000 records or members, each call has to stay within 12 times the cost of reading, sorting and writing them.
