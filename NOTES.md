@@ -1,8 +1,7 @@
 # Notes
 
 ## Open questions about the spec
-- **Are the placeholders in two tied members' values "ordinary data"?** Here their kind and place are, and their numbers aren't. So `{"id":7}` and `{"id":"7"}` don't tie, since the snapshot shows that difference on every run. Values that differ only in their times do tie, and keep their given order, as the ticket says. Sorting those by rank would steady more snapshots.
-- **How large can a numeric time be?** The ticket gives no limit. Here one that's over about 1.7 × 10^29 seconds from 1970 can't be read, so a "never" that's written as 1e308 fails.
+- **Should an ordinary `"<ignored>"` be escaped in every call?** Rule 8 says that it mustn't pass for the placeholder, but calls that leave the list out have to keep working. Here it becomes `"<!ignored>"` only in a call that lists a name to ignore, so no stored snapshot changes. The price is that listing a first name changes how that one string shows, even if the name never occurs.
 
 ## Rules that must always hold
 1. A run that only has fresh identifiers, and other times in the same order, gives me the same snapshot.
@@ -12,18 +11,22 @@
 5. My ordinary data is never changed, and never mistaken for a placeholder.
 6. The table gives me back exactly the value that I scrubbed.
 7. Scrubbing a large value costs about as much as sorting its times and looking up its identifiers.
-8. Two JSON documents share a snapshot only if they differ in nothing but spacing, escapes, member order, a one-to-one renaming of identifiers and a retiming that keeps order and ties. No ordinary text or object ever passes for a placeholder.
+8. Two JSON documents share a snapshot only if they differ in nothing but spacing, escapes, member order, what their ignored members hold, a one-to-one renaming of identifiers and a retiming that keeps order and ties. No ordinary text or object ever passes for a placeholder.
 9. Those differences alone never change my JSON snapshot, so long as numbers stay numbers and strings stay strings, and apart from the order of members that tie in both name and ordinary data.
-10. The table gives me back my JSON document, with each identifier and time spelled as it was, and the cost stays near that of reading, sorting and writing it.
+10. The table gives me back my JSON document, with each identifier and time spelled as it was and each ignored value back in its place, and the cost stays near that of reading, sorting and writing it.
 11. No JSON text makes a scrub or a restore panic.
+12. What an ignored member holds never changes my snapshot.
+13. Ignoring a member hides no change anywhere else in the document.
 
 ## Other rules
-The owner has settled these five:
+The owner has settled these seven:
 - Listing a value's fields is optional. Without `listed`, a walk panics if its result's type has a `where` about repeats or order.
 - A user's own walk must keep its data. A scrub doesn't refuse one that loses some.
 - Equality and order are the types' own `==` and `<`, or those of a key that the user works out from each field. A bare comparison function isn't accepted.
 - "The original" is the exact value: each field gets its own spelling back.
 - A table restores by order. A Map that's equal to its snapshot, but whose placeholders the walk meets in another order, fails with `WrongTable`, or swaps two spellings if the placeholders that moved are equal.
+- Tied JSON members that differ only in their times keep their given order. A placeholder's kind and place count in the sort, and its number doesn't, so `{"id":7}` and `{"id":"7"}` don't tie.
+- A numeric time that's too large to read is refused, so a "never" that's written as 1e308 fails.
 
 For any value:
 - A table is matched to a snapshot by its placeholders alone, in the order that the walk visits them, with identifiers and times each in their own order. So it also accepts another run's snapshot, or one whose ordinary data was edited, if it has the same placeholders in the same order, and fills in its own identifiers and times.
@@ -39,4 +42,9 @@ For JSON text:
 - A time's T and Z may be in lower case, and a space may replace the T, as RFC 3339 allows. An offset needs its colon and its minutes.
 - A leap second is read only at 23:59:60 UTC on a month's last day, and ranks between the seconds on either side of it.
 - Zeros after a time's ninth decimal place don't make it finer than a nanosecond.
-- Of several faults, a name in both lists is reported first, then bad syntax or depth, and then the first in the document's own order.
+- Of several faults, a name in two lists is reported first, then bad syntax or depth, and then the first in the document's own order.
+
+For ignored members:
+- A UUID in an ignored member's name is still an identifier, as in any other name.
+- Every `"<ignored>"` is alike, so a table fills them in by order, whatever their members are named. It refuses a snapshot that has more or fewer.
+- An ignored value is restored with its members in their given order, including any whose names repeat.
