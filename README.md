@@ -88,6 +88,7 @@ test "a paid order has a link and a user" {
 - Every UUID in any other string or in a member name: 8-4-4-4-12 hex digits, with no ASCII letter or digit touching either end.
 - Identifiers are equal when their text is, so 7 equals "7". Case is ignored only in one that's a UUID. They're numbered as they first appear in the snapshot.
 - Times rank by exact instant, to the nanosecond. A string is an RFC 3339 date and time, and a number counts from 1970. Unlisted times are ordinary data.
+- A numeric time can be up to about 1.7 × 10^29 seconds (2^127 nanoseconds) either side of 1970. A larger one, such as a "never" that's written as 1e308, fails with `:unreadable_time`.
 
 **The snapshot** is indented by two spaces, one member or item to a line. Numbers keep their spelling, and the input's spacing and string escapes don't matter. Half of a surrogate pair is kept, and is shown as an escape such as `\ud83d`, in a table too.
 

@@ -62,6 +62,13 @@ test "times rank by their exact instant" {
     == `{"at":[{"<time>":1},"<time 4>",{"<time>":2},"<time 3>"]}`
 }
 
+test "a numeric time is read up to about 1.7e29 seconds either side of 1970" {
+  expect snapshot_of(`{"at":[1.7e29,-1.7e29]}`, times: ["at"])
+    == `{"at":[{"<time>":2},{"<time>":1}]}`
+  too_large = each("1.71e29", "-1.71e29", "1e308")
+  expect scrub_json("\{\"at\":{too_large}}", times: ["at"]) fails :unreadable_time("at")
+}
+
 test "an object keyed by UUIDs is sorted by its ordinary data" {
   first = `{"owner":"@A","users":{"@A":{"name":"Ann"},"@B":{"name":"Bo"}}}`
   second = `{"users":{"@A":{"name":"Bo"},"@B":{"name":"Ann"}},"owner":"@B"}`
