@@ -60,7 +60,7 @@ pub fn fill_in<E>(text: Str, original: fn(Kind, Str) -> Text fails E) -> Text fa
   filled
 }
 
-// The rest is about an object whose only member is a number, as in {"<id>":1}.
+// These are about an object whose only member is a number, as in {"<id>":1}.
 
 // Returns the kind of placeholder that the object is, if its member has this name.
 pub fn kind_named(name: Str) -> Kind? {
@@ -84,4 +84,27 @@ pub fn unescape_name(name: Str) -> Text {
 pub proof fn escaped_name_reads_back(name: Str) {
   claim kind_named(escape_name(name)) is none
   claim unescape_name(escape_name(name)) == name
+}
+
+// These are about a whole string, which is how an ignored value is shown.
+
+pub const ignored = "<ignored>"
+
+fn is_like_ignored(text: Str) -> Bool {
+  text.strip_prefix("<") is some(tail) and tail.trim_start_chars("!") == "ignored>"
+}
+
+// Turns "<ignored>" into "<!ignored>", that into "<!!ignored>" and so on.
+pub fn escape_ignored(text: Str) -> Text {
+  if is_like_ignored(text) { "<!" + text[1..] } else { text }
+}
+
+pub fn unescape_ignored(text: Str) -> Text {
+  if is_like_ignored(text) and text.strip_prefix("<!") is some(tail) { "<" + tail } else { text }
+}
+
+// No ordinary string passes for an ignored value, or for another ordinary string.
+pub proof fn escaped_string_reads_back(text: Str) {
+  claim escape_ignored(text) != "<ignored>"
+  claim unescape_ignored(escape_ignored(text)) == text
 }

@@ -48,3 +48,17 @@ test "an escaped name reads back, and isn't a placeholder's" {
     expect unescape_name(escape_name(name)) == name and kind_named(escape_name(name)) is none
   }
 }
+
+test escape_ignored {
+  "<ignored>"     => "<!ignored>"
+  "<!ignored>"    => "<!!ignored>"
+  "was <ignored>" => "was <ignored>"
+  "<ignored>."    => "<ignored>."
+  "<Ignored>"     => "<Ignored>"
+}
+
+test unescape_ignored {
+  "<!ignored>"  => "<ignored>"
+  "<!!ignored>" => "<!ignored>"
+  "<!ignored>." => "<!ignored>."
+}
