@@ -7,23 +7,25 @@ pub type TimeUnit = instants.TimeUnit
 pub data ScrubbedJson { snapshot: Text, table: JsonTable }
 
 // What a JSON snapshot's placeholders replaced.
-pub type JsonTable { fields: Table<values.Spelling, values.Time> }
+pub type JsonTable { fields: Table<values.Spelling, values.Time>, ignored: snapshots.Ignored }
 
 // Returns the document's snapshot, as sorted and indented JSON text, and its table. It replaces the
 // strings and numbers in the members that `ids` and `times` name, and every UUID elsewhere. A time
-// is an RFC 3339 string, or a number of `time_unit` since 1970.
+// is an RFC 3339 string, or a number of `time_unit` since 1970. The whole value of a member that
+// `ignored` names is shown as "<ignored>".
 pub fn scrub_json(
   text: Str,
   ids: [Text] = [],
   times: [Text] = [],
   time_unit: TimeUnit = :seconds,
+  ignored: [Text] = [],
 ) -> ScrubbedJson fails JsonError {
-  reader = values.Reader.new(ids, times, time_unit)
+  reader = values.Reader.new(ids, times, ignored, time_unit)
   parsed = parsing.parse(text, parsing.max_depth)
   document = reader.read(parsed.root())
   scrubbed = Scrubber<values.Spelling, values.Time>.scrub_by(
     document,
-    snapshots.write,
+    (value, edit visit) => snapshots.write(value, not ignored.is_empty(), edit visit),
     spelling => spelling.as_identifier(),
     field => field.instant,
   ) catch _ {
@@ -31,11 +33,11 @@ pub fn scrub_json(
   }
 
   // Indenting can grow a document past what the parser takes, and then it couldn't be restored.
-  if scrubbed.snapshot.size > json.max_size { fail JsonError.too_large }
+  if scrubbed.snapshot.text.size > json.max_size { fail JsonError.too_large }
 
   ScrubbedJson {
-    snapshot: halves.show(scrubbed.snapshot),
-    table: JsonTable { fields: take scrubbed.table },
+    snapshot: halves.show(scrubbed.snapshot.text),
+    table: JsonTable { fields: take scrubbed.table, ignored: take scrubbed.snapshot.ignored },
   }
 }
 
@@ -53,5 +55,10 @@ pub fn JsonTable.timestamps(self) -> Map<TimePlaceholder, Text> {
 // order. The snapshot may have been reindented.
 pub fn JsonTable.restore(self, snapshot: Str) -> Text fails WrongTable | JsonError {
   parsed = parsing.parse(snapshot, parsing.max_depth + 1)
-  halves.show(@fields.restore(parsed.root(), originals.write))
+  halves.show(
+    @fields.restore(
+      parsed.root(),
+      (root, edit visit) => originals.write(root, @ignored, edit visit),
+    )
+  )
 }

@@ -4,35 +4,53 @@ import json { Encoder, Member, Node }
 import ../scrub { Number, Restorer, WrongTable }
 import ./escapes { Kind }
 import ./parsing { JsonError, path_to }
+import ./snapshots { Ignored }
 import ./values { Spelling, Time }
 
-pub fn write(snapshot: Node, edit visit: Restorer<Spelling, Time>) -> Text
+// The ignored values that are still to be put back.
+type Pending { has_names: Bool, originals: [Text] }
+
+pub fn write(snapshot: Node, ignored: Ignored, edit visit: Restorer<Spelling, Time>) -> Text
     fails WrongTable | JsonError {
   var out = Encoder.new()
-  write_value(snapshot, edit visit, edit out)
+  var pending = Pending { has_names: ignored.has_names, originals: ignored.originals }
+  write_value(snapshot, edit visit, edit pending, edit out)
+  if not pending.originals.is_empty() { fail WrongTable {} }
   out.finish()
 }
 
-fn write_value(node: Node, edit visit: Restorer<Spelling, Time>, edit out: Encoder) {
+fn write_value(
+  node: Node,
+  edit visit: Restorer<Spelling, Time>,
+  edit pending: Pending,
+  edit out: Encoder,
+) {
   // allow(may-not-terminate): each call goes a level down, and `parse` limits the levels.
   match node.value() {
     :null | :bool(_) | :number(_) => out.add_json(node)
-    :text(text) => out.add_text(restore_text(text, edit visit))
+    :text(text) if not pending.has_names => out.add_text(restore_text(text, edit visit))
+    :text(text) if text == escapes.ignored => add_literal(pending.next(), edit out)
+    :text(text) => out.add_text(restore_text(escapes.unescape_ignored(text), edit visit))
     :list(items) => {
       out.open_list()
-      for item in items { write_value(item, edit visit, edit out) }
+      for item in items { write_value(item, edit visit, edit pending, edit out) }
       out.close_list()
     }
-    :object(members) => write_object(members.list(), edit visit, edit out)
+    :object(members) => write_object(members.list(), edit visit, edit pending, edit out)
     :missing | :raw => panic("the whole snapshot was parsed")
   }
 }
 
-fn write_object(members: [Member], edit visit: Restorer<Spelling, Time>, edit out: Encoder) {
+fn write_object(
+  members: [Member],
+  edit visit: Restorer<Spelling, Time>,
+  edit pending: Pending,
+  edit out: Encoder,
+) {
   digits = lone_number(members)
   if digits is some(written) and escapes.kind_named(members[0].name) is some(kind) {
     number = next_original(kind, written, edit visit, is_number: true)
-    return out.add_value(number, (literal, edit text) => text.add(literal))
+    return add_literal(number, edit out)
   }
 
   var names = Set<Text>()
@@ -45,10 +63,21 @@ fn write_object(members: [Member], edit visit: Restorer<Spelling, Time>, edit ou
     if names.has(name) { fail JsonError.repeated_name(path_to(member.value)) }
     out.add_name(name)
     names.add(name)
-    write_value(member.value, edit visit, edit out)
+    write_value(member.value, edit visit, edit pending, edit out)
   }
 
   out.close_object()
+}
+
+fn Pending.next(edit self) -> Text {
+  original = @originals.first() else fail WrongTable {}
+  @originals = @originals[1..]
+  original
+}
+
+// Writes what's JSON text already.
+fn add_literal(literal: Str, edit out: Encoder) {
+  out.add_value(literal, (value, edit text) => text.add(value))
 }
 
 // Returns the value of an object's only member, if it's a number.

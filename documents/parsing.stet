@@ -21,7 +21,7 @@ pub type JsonError =
 JsonError is Shown {
   fn text(self) -> Text {
     match self {
-      :listed_twice(name) => "{json.quote(name)} is listed as both an identifier and a time"
+      :listed_twice(name) => "{json.quote(name)} is in more than one list of names"
       :not_json(line, column) => "the text stops being JSON at line {line}, column {column}"
       :too_deep => "the document is nested more than {max_depth} levels deep"
       :too_large => "the document or its snapshot is 1 GiB or more"

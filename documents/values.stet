@@ -30,21 +30,28 @@ pub type Value =
   | time(Time)
   | list(List<Value>)
   | object(List<Member>)
+  | ignored(original: Text)  // This is JSON text, which only the table may use.
 
-// What the strings and numbers in a member are.
-type Role = ordinary | id | time
+// What the strings and numbers in a member are, unless its whole value is ignored.
+type Role = ordinary | id | time | ignored
 
 pub type Reader { roles: Map<Text, Role>, unit: TimeUnit }
 
-pub fn Reader.new(ids: [Text], times: [Text], unit: TimeUnit) -> Reader fails JsonError {
-  var roles = Map.of(ids, name => (halves.hide_in_text(name), Role.id))
-  for name in times {
-    key = halves.hide_in_text(name)
-    if roles.get(key) == :id { fail JsonError.listed_twice(name) }
-    roles[key] = :time
-  }
+pub fn Reader.new(ids: [Text], times: [Text], ignored: [Text], unit: TimeUnit) -> Reader
+    fails JsonError {
+  var reader = Reader { roles: Map(), unit }
+  reader.assign(ids, :id)
+  reader.assign(times, :time)
+  reader.assign(ignored, :ignored)
+  reader
+}
 
-  Reader { roles, unit }
+fn Reader.assign(edit self, names: [Text], role: Role) fails JsonError {
+  for name in names {
+    if @roles.get_or_insert(halves.hide_in_text(name), role) != role {
+      fail JsonError.listed_twice(name)
+    }
+  }
 }
 
 pub fn Reader.read(self, document: Node) -> Value fails JsonError { @read_as(:ordinary, document) }
@@ -52,6 +59,7 @@ pub fn Reader.read(self, document: Node) -> Value fails JsonError { @read_as(:or
 fn Reader.read_as(self, role: Role, node: Node) -> Value fails JsonError {
   // allow(may-not-terminate): each call goes a level down, and `parse` limits the levels.
   match (node.value(), role) {
+    (_, :ignored) => :ignored(node.json())
     (:null, _) => :keyword("null")
     (:bool(is_true), _) => :keyword(if is_true { "true" } else { "false" })
     (:number(digits), :ordinary) => :number(digits)
@@ -112,7 +120,7 @@ fn Reader.read_members(self, given: Members) -> List<Member> fails JsonError {
 }
 
 // These return a number below, at or above 0, and stop at the first difference. They look at all
-// that a snapshot shows, apart from its placeholders' numbers.
+// that a snapshot shows, apart from its placeholders' numbers, and at nothing that it doesn't.
 
 fn compare_members(a: Member, b: Member) -> Int {
   by_name = compare_texts(a.name.zeroed, b.name.zeroed)
@@ -138,6 +146,7 @@ fn kind_order(value: Value) -> Int {
     :time(time) => if time.spelling.is_number { 5 } else { 6 }
     :list(_) => 7
     :object(_) => 8
+    :ignored(_) => 9
   }
 }
 

@@ -3,7 +3,7 @@ const b = "07bc5e92-1c3a-4f60-b7d4-2e8a91c0f5d3"
 
 fn sorted_names(object: Str) -> List<Text> {
   document = parsing.parse(object, parsing.max_depth)
-  value = Reader.new(["id"], ["at"], :seconds).read(document.root())
+  value = Reader.new(["id"], ["at"], ["ms"], :seconds).read(document.root())
   :object(members) = value else panic("it's an object")
   members.map(member => copy member.name.text)
 }
@@ -37,6 +37,8 @@ test "members that tie are sorted by the ordinary data in their values" {
     `{"n":1,"id":9}`,
     `{"id":1,"n":2}`,
     `{"id":"1"}`,
+    `{"ms":9,"n":1}`,
+    `{"ms":1,"n":2}`,
   ]
   for i, later in values {
     for earlier in values[..i] {
@@ -46,8 +48,8 @@ test "members that tie are sorted by the ordinary data in their values" {
   }
 }
 
-test "members that differ only in identifiers and times keep their given order" {
-  for (x, y) in [(`{"id":1}`, `{"id":2}`), (`{"at":1}`, `{"at":2}`)] {
+test "members that differ only in identifiers, times and ignored values keep their given order" {
+  for (x, y) in [(`{"id":1}`, `{"id":2}`), (`{"at":1}`, `{"at":2}`), (`{"ms":1}`, `{"ms":[]}`)] {
     expect sorted_names(keyed(x, y)) == [a, b] and sorted_names(keyed(y, x)) == [a, b]
   }
 

@@ -16,9 +16,10 @@ pub fn scrubbed(
   ids: [Text] = [],
   times: [Text] = [],
   time_unit: TimeUnit = :seconds,
+  ignored: [Text] = [],
 ) -> ScrubbedJson {
   document = with_uuids(text)
-  result = scrub_json(document, ids, times, time_unit)
+  result = scrub_json(document, ids, times, time_unit, ignored)
   for snapshot in [result.snapshot, unspaced(result.snapshot)] {
     expect is_same_value(result.table.restore(snapshot), document)
   }
@@ -38,8 +39,9 @@ pub fn snapshot_of(
   ids: [Text] = [],
   times: [Text] = [],
   time_unit: TimeUnit = :seconds,
+  ignored: [Text] = [],
 ) -> Text {
-  unspaced(scrubbed(text, ids, times, time_unit).snapshot)
+  unspaced(scrubbed(text, ids, times, time_unit, ignored).snapshot)
 }
 
 pub fn unspaced(text: Str) -> Text {
