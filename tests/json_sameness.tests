@@ -9,6 +9,9 @@ import ./responses { scrubbed }
 // A document picks from three UUIDs, three numbered identifiers and three times.
 type Pick = Int where 0 <= it <= 2
 
+// Whether some objects have a member named debug, and whether it holds noise or just "MASK".
+type Debugging = off | noisy | masked
+
 data Run {
   uuids: [Pick; 3],
   numbers: [Pick; 3],
@@ -16,6 +19,7 @@ data Run {
   shape: Rng,  // This is the same for both runs.
   noise: Rng,
   shuffles: Bool,
+  debugging: Debugging = :off,
   used: List<(Text, Int, Int)> = [],  // The kind, the pick and what it became, for each field.
 }
 
@@ -73,7 +77,7 @@ fn Run.value(edit self, name: Str, depth: Int) -> Written {
   match kind {
     0 => plain(["null", "true", "\{}"][@shape.below(3)])
     1 | 2 if name is `"id"` | `"at"` => @field(name, kind == 1)
-    1 => plain(["1", "1.0"][@shape.below(2)])
+    1 => plain(["1", "1.0", `"<ignored>"`, `"<!ignored>"`][@shape.below(4)])
     2 => @string()
     3 => {
       items = List.filled_by(@shape.below(4), _ => @value(name, depth - 1))
@@ -86,9 +90,18 @@ fn Run.value(edit self, name: Str, depth: Int) -> Written {
   }
 }
 
+// Noise has the same sort of identifiers and times as the rest, and debug members of its own.
+fn Run.debug_value(edit self, depth: Int) -> Written {
+  if @debugging == :masked { return plain(`"MASK"`) }
+  shape = random.new(u64(@noise.below(1_000_000)))
+  var other = Run { ..self, shape, used: [] }
+  Written { json: other.value(`"at"`, depth).json, ordinary: "ignored" }
+}
+
 fn Run.object(edit self, depth: Int) -> Written {
   var names: List<Written> = [`"id"`, `"at"`, `"<id>"`, `"<!id>"`, `"<time 1>"`].map(plain)
   names.retain(_ => @shape.below(3) == 0)
+  if @debugging != :off and @shape.below(2) == 0 { names.push(plain(`"debug"`)) }
 
   // These names aren't picks, so that no run makes two of them alike.
   for key in 0..@shape.below(4) {
@@ -97,7 +110,12 @@ fn Run.object(edit self, depth: Int) -> Written {
   }
 
   var members = names.map(name => {
-    value = @value(name.json, depth - 1)
+    value = if name.json == `"debug"` {
+      @debug_value(depth - 1)
+    } else {
+      @value(name.json, depth - 1)
+    }
+
     Written { json: "{name.json}:{value.json}", ordinary: "{name.ordinary}:{value.ordinary}" }
   })
 
@@ -111,7 +129,10 @@ fn Run.object(edit self, depth: Int) -> Written {
   }
 }
 
-fn Run.snapshot(edit self) -> Text { scrubbed(@object(3).json, ["id"], ["at"]).snapshot }
+fn Run.snapshot(edit self) -> Text {
+  ignored: List<Text> = if @debugging == :noisy { ["debug"] } else { [] }
+  scrubbed(@object(3).json, ["id"], ["at"], ignored: ignored).snapshot
+}
 
 fn is_harmless(used: [(Text, Int, Int)]) -> Bool {
   used.all(((kind, a, new_a)) => used.all(((other, b, new_b)) => {
@@ -120,21 +141,26 @@ fn is_harmless(used: [(Text, Int, Int)]) -> Bool {
   }))
 }
 
-fn expect_sameness(seed: u64, uuids: [Pick; 3], numbers: [Pick; 3], times: [Pick; 3]) {
+fn first_run(seed: u64, debugging: Debugging) -> Run {
   same: [Pick; 3] = [0, 1, 2]
-  shape = random.new(seed)
-  var first = Run {
+  Run {
     uuids: same,
     numbers: same,
     times: same,
-    shape,
+    shape: random.new(seed),
     noise: random.new(1),
     shuffles: false,
+    debugging,
   }
+}
 
-  var second = Run { uuids, numbers, times, shape, noise: random.new(2), shuffles: true }
-  is_shared = first.snapshot() == second.snapshot()
-  expect is_shared == is_harmless(second.used)
+fn expect_sameness(seed: u64, uuids: [Pick; 3], numbers: [Pick; 3], times: [Pick; 3]) {
+  for debugging in [Debugging.off, Debugging.noisy] {
+    var first = first_run(seed, debugging)
+    var second = Run { ..first, uuids, numbers, times, noise: random.new(2), shuffles: true }
+    is_shared = first.snapshot() == second.snapshot()
+    expect is_shared == is_harmless(second.used)
+  }
 }
 
 test "renaming, respelling and reordering members never change a snapshot" (seed: u64) {
@@ -147,6 +173,20 @@ test "merged identifiers always do" (seed: u64, uuids: [Pick; 3], numbers: [Pick
 
 test "a retiming does unless it keeps order and ties" (seed: u64, times: [Pick; 3]) {
   expect_sameness(seed, [0, 1, 2], [0, 1, 2], times)
+}
+
+test "ignoring a member shows all that masking it by hand would" (seed: u64) {
+  var noisy = first_run(seed, :noisy), masked = first_run(seed, :masked)
+  escaped =
+    masked.snapshot().replace("<!ignored>", "<!!ignored>").replace("<ignored>", "<!ignored>")
+  expect noisy.snapshot() == escaped.replace("MASK", "<ignored>")
+}
+
+test "any value can be ignored, and is restored" (sample: Sample) {
+  document = "\{\"debug\":{sample.tree().json()}}"
+  result = scrub_json(document, ["a"], [""], ignored: ["debug"])
+  expect result.snapshot == "\{\n  \"debug\": \"<ignored>\"\n}"
+  expect result.table.restore(result.snapshot) == document
 }
 
 test "any document is restored" (sample: Sample) {
