@@ -30,8 +30,8 @@ fn read_sort_and_write(text: Str) -> Text {
   json.pretty(tree.json())
 }
 
-fn check(shape: Str, text: Str, ids: Int, times: Int) {
-  scrubbed = scrub_json(text, ["id"], ["at"])
+fn check(shape: Str, text: Str, ids: Int, times: Int, ignored: [Text] = []) {
+  scrubbed = scrub_json(text, ["id"], ["at"], ignored: ignored)
   table = scrubbed.table
   if table.identifiers().size != ids or table.timestamps().size != times {
     panic("{shape}: the table lists the wrong placeholders")
@@ -43,7 +43,10 @@ fn check(shape: Str, text: Str, ids: Int, times: Int) {
 
   bare = fastest_of_three(() => read_sort_and_write(text).size)
   costs = [
-    ("scrub", fastest_of_three(() => scrub_json(text, ["id"], ["at"]).snapshot.size)),
+    (
+      "scrub",
+      fastest_of_three(() => scrub_json(text, ["id"], ["at"], ignored: ignored).snapshot.size),
+    ),
     ("restore", fastest_of_three(() => table.restore(scrubbed.snapshot).size)),
   ]
 
@@ -73,6 +76,7 @@ fn main() {
       .finish(),
   )
   check("records", json.raw_list(records), count, count)
+  check("ignored in each record", json.raw_list(records), count, count, ["url"])
 
   named = keyed_by(uuids, i => "\{\"name\":\"user {ranks[i]}\"}")
   check("keyed by UUIDs", named, count, 0)
@@ -85,4 +89,5 @@ fn main() {
   }
 
   check("tied at every level", nested, count, 0)
+  check("one large ignored value", "\{\"debug\":{nested}}", 0, 0, ["debug"])
 }
