@@ -42,6 +42,7 @@ For JSON text:
 - A time's T and Z may be in lower case, and a space may replace the T, as RFC 3339 allows. An offset needs its colon and its minutes.
 - A leap second is read only at 23:59:60 UTC on a month's last day, and ranks between the seconds on either side of it.
 - Zeros after a time's ninth decimal place don't make it finer than a nanosecond.
+- A raw U+D7FF counts as six bytes toward the limit on size, and not three, even in an ignored value.
 - Of several faults, a name in two lists is reported first, then bad syntax or depth, and then the first in the document's own order.
 
 For ignored members:

@@ -53,18 +53,19 @@ A scrub costs two walks, a sort of the times and a hash lookup for each identifi
 Placeholders have types of their own, `IdPlaceholder` and `TimePlaceholder`, so no ordinary data can equal one. They print as `<id 1>` and `<time 1>`, while a text inside a record or a list prints in quotes. In JSON they're `{"<id>":1}` and `{"<time>":1}`, and an object with any other member isn't read as one. A walk that pastes them into plain text gives up that distinction. So does one that pastes them into a `json.Tree`, if your own data can hold exactly such an object. `scrub_json` escapes both.
 
 ## JSON text
-`scrub_json` needs no type and no walk. Give it the names of the members that hold identifiers and times:
+`scrub_json` needs no type and no walk. Give it the names of the members that hold identifiers and times, and of any whose values you want ignored:
 
 ```stet
 import json
 import local/scrub { scrub_json }
 
 test "a paid order has a link and a user" {
-  response = `{"url":"/orders/3f2b8c1e-9a4d-4e7b-8c21-5d6f7a8b9c0d","user":7,"paid":"2027-01-06T10:00:00Z"}`
+  response = `{"url":"/orders/3f2b8c1e-9a4d-4e7b-8c21-5d6f7a8b9c0d","user":7,"paid":"2027-01-06T10:00:00Z","elapsed_ms":17}`
 
-  scrubbed = scrub_json(response, ids: ["user"], times: ["paid"])
+  scrubbed = scrub_json(response, ids: ["user"], times: ["paid"], ignored: ["elapsed_ms"])
   expect scrubbed.snapshot == """
     \{
+      "elapsed_ms": "<ignored>",
       "paid": "<time 1>",
       "url": "/orders/<id 1>",
       "user": \{
@@ -79,8 +80,8 @@ test "a paid order has a link and a user" {
 
 | Call | What it does |
 |-|-|
-| `scrub_json(text, ids, times, time_unit)` | Returns a `snapshot`, as JSON text, and its `table`. Either list can be left out, and `time_unit` is `:seconds` unless you pass `:milliseconds`. |
-| `table.restore(snapshot)` | Returns the document, without spacing, with each identifier and time spelled as it was. The snapshot may be reindented. It fails with `WrongTable` unless it has the table's placeholders, in the same order, with a number's still an object and a string's still in a string. |
+| `scrub_json(text, ids, times, time_unit, ignored)` | Returns a `snapshot`, as JSON text, and its `table`. Any of the three lists can be left out, and `time_unit` is `:seconds` unless you pass `:milliseconds`. |
+| `table.restore(snapshot)` | Returns the document, without spacing, with each identifier and time spelled as it was and each ignored value put back. The snapshot may be reindented. It fails with `WrongTable` unless it has the table's placeholders, in the same order, with a number's still an object and a string's still in a string, and as many of `"<ignored>"`. |
 | `table.identifiers()`, `table.timestamps()` | Build a Map from each placeholder to the text that it first replaced. |
 
 **What's replaced**
@@ -90,11 +91,16 @@ test "a paid order has a link and a user" {
 - Times rank by exact instant, to the nanosecond. A string is an RFC 3339 date and time, and a number counts from 1970. Unlisted times are ordinary data.
 - A numeric time can be up to about 1.7 × 10^29 seconds (2^127 nanoseconds) either side of 1970. A larger one, such as a "never" that's written as 1e308, fails with `:unreadable_time`.
 
+**What's ignored**
+- The whole value of a member that `ignored` names, at any depth, becomes one `"<ignored>"`, even if it's null, an array or an object. Names match exactly. The member keeps its name, so you still see when it goes missing.
+- Nothing inside it counts as an identifier or a time, or affects the order of members. It has to be JSON, and it counts toward the limits on depth and size, but nothing else in it makes a scrub fail.
+- The table still holds the value, for `restore`. So if you ignore a secret, only the snapshot is free of it.
+
 **The snapshot** is indented by two spaces, one member or item to a line. Numbers keep their spelling, and the input's spacing and string escapes don't matter. Half of a surrogate pair is kept, and is shown as an escape such as `\ud83d`, in a table too.
 
-**Order.** Arrays keep theirs. Members are sorted by name, by code point, counting each UUID as all zeros. Members that tie are sorted by their values, with the identifiers and times left out. That goes by kind and then by text, so 10 comes before 9.
+**Order.** Arrays keep theirs. Members are sorted by name, by code point, counting each UUID as all zeros. Members that tie are sorted by their values, with the identifiers, times and ignored values left out. That goes by kind and then by text, so 10 comes before 9.
 
-**The limit:** members that still tie keep their given order. So if an object is keyed by UUIDs, some of its values differ only in identifiers and times, and your service varies their order, then the snapshot can vary too.
+**The limit:** members that still tie keep their given order. So if an object is keyed by UUIDs, some of its values differ only in identifiers, times and ignored values, and your service varies their order, then the snapshot can vary too.
 
 **Escapes.** What could pass for a placeholder gets a `!` after its `<`. So does what looks escaped already, and `restore` takes one off again. Anything else stays, such as `"/users/<id>"` or `{"<id>":1,"name":"Ann"}`.
 
@@ -102,6 +108,7 @@ test "a paid order has a link and a user" {
 |-|-|-|
 | `<id N>` or `<time N>`, for any digits, anywhere in a string or a name | `"see <id 1>"`, `"<!time 2>"` | `"see <!id 1>"`, `"<!!time 2>"` |
 | An object whose only member is a number named `<id>` or `<time>` | `{"<id>":1}`, `{"<!time>":2}` | `{"<!id>":1}`, `{"<!!time>":2}` |
+| A string value that's exactly `<ignored>`, but only if `ignored` lists a name | `"<ignored>"`, `"<!ignored>"` | `"<!ignored>"`, `"<!!ignored>"` |
 
 **Failures** are a `JsonError`, which `restore` also gives for a damaged snapshot. A path is written like `log[0].at`, with each name cut to 100 bytes.
 
@@ -111,7 +118,7 @@ test "a paid order has a link and a user" {
 | `:repeated_name(path)` | An object has a name twice. |
 | `:names_scrubbed_alike(path)` | Two of an object's names differ only in a UUID's case. |
 | `:unreadable_time(path)`, `:time_too_fine(path)` | A listed time can't be read, or is finer than a nanosecond. |
-| `:listed_twice(name)` | A name is in both lists. |
+| `:listed_twice(name)` | A name is in more than one of the lists. |
 | `:too_deep`, `:too_large` | The document is nested over 100 levels deep, or it or its snapshot is 1 GiB or more, which std's parser doesn't read. |
 
 100,000 records take about a quarter of a second to scrub, which is 2 to 4 times as long as just reading, sorting and writing them.
@@ -153,6 +160,7 @@ None of those calls panics, unless a tree is so deep that the walk runs out of s
 For JSON text, only these parts are proved, and `scrub_json` as a whole is tested:
 - The search for UUIDs finds every one in a text and nothing else, and no two overlap.
 - Once escaped, the text from one `<` up to the next reads back as it was, and never as a placeholder. So does the name of an object's only member. Splitting a string at each `<`, and choosing which objects to escape, are only tested.
+- Once escaped, a whole string is never `<ignored>`, and reads back as it was. Choosing which strings to escape is only tested.
 - Reading a time never panics. That it gives the right instant is only tested.
 
 **Where the proofs stop.** They say nothing of other types of field or key, other shapes of value, a key function that fails, or running out of memory. Nor do they say that your walk keeps all of your data, or that its order is independent of the identifiers and times. Nothing checks those two.
@@ -165,4 +173,4 @@ For JSON text, only these parts are proved, and `scrub_json` as a whole is teste
 - Printing a typed placeholder and writing it as JSON, and so that it can be told from ordinary text and objects there.
 - `listed` with your own keys or a NaN, and snapshot types that have a `where`.
 - The cost. On 100,000 events, each call has to stay within 8 times a bare sort and lookup of as many shuffled fields. A million events are also scrubbed and restored.
-- `scrub_json` and its table: which documents share a snapshot, the order of members, restoring, failures, and that nothing else panics. Random documents are written as two runs of a service would write them, and compared. On 100,000 records or members, each call has to stay within 12 times the cost of reading, sorting and writing them.
+- `scrub_json` and its table: which documents share a snapshot, the order of members, that an ignored value never changes a snapshot and hides nothing else, restoring, failures, and that nothing else panics. Random documents are written as two runs of a service would write them, and compared. On 100,000 records or members, each call has to stay within 12 times the cost of reading, sorting and writing them.
