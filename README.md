@@ -144,9 +144,9 @@ For both:
 - Identifiers are numbered from 1 by first appearance, and times from 1 by rank, with no gaps. The notes and the shape are left as they were.
 - No value is refused, and the table restores it exactly, with each field's own spelling.
 
-For the list, when you pass its fields as `listed`:
-- The walk never sees a repeat or an order that its fields don't have, and the snapshot is the same.
-- Any other list of fields is refused.
+For the list, when you pass `listed`:
+- If you list the right fields, the walk sees only their true repeats and order, and the snapshot is the same as without `listed`.
+- A wrong list is refused, but only after the walk has run with the wrong placeholders.
 
 For the tree:
 - `identifiers()` and `timestamps()` list the snapshot's placeholders and no others, from 1 up, each with the first spelling that it replaced.
@@ -155,13 +155,12 @@ For the tree:
 
 For a list of floats, `scrub` fails exactly when one is a NaN, and names the first. Otherwise the placeholders keep the floats' order and ties.
 
-None of those calls panics, unless a tree is so deep that the walk runs out of stack.
+With the package's own walks, none of those calls panics, unless a tree is so deep that the walk runs out of stack.
 
-For JSON text, only these parts are proved, and `scrub_json` as a whole is tested:
-- The search for UUIDs finds every one in a text and nothing else, and no two overlap.
-- Once escaped, the text from one `<` up to the next reads back as it was, and never as a placeholder. So does the name of an object's only member. Splitting a string at each `<`, and choosing which objects to escape, are only tested.
-- Once escaped, a whole string is never `<ignored>`, and reads back as it was. Choosing which strings to escape is only tested.
-- Reading a time never panics. That it gives the right instant is only tested.
+For JSON text, just three parts are proved, and the rest of `scrub_json` and its table is only tested:
+- **Finding UUIDs.** The search finds every UUID that no ASCII letter or digit touches, and nothing else. No two overlap. Replacing what it finds is only tested.
+- **Undoing an escape.** A single escape of any kind (see "Escapes") reads back as the original text, and never as a placeholder. Noticing every lookalike, and escaping a whole string or document, are only tested. So it's tested, and not proved, that your data can't pass for a placeholder in a snapshot.
+- **Reading a time.** Turning a string or a number into an instant never panics. Getting the right instant, and saying where a bad time is, are only tested.
 
 **Where the proofs stop.** They say nothing of other types of field or key, other shapes of value, a key function that fails, or running out of memory. Nor do they say that your walk keeps all of your data, or that its order is independent of the identifiers and times. Nothing checks those two.
 
@@ -173,4 +172,4 @@ For JSON text, only these parts are proved, and `scrub_json` as a whole is teste
 - Printing a typed placeholder and writing it as JSON, and so that it can be told from ordinary text and objects there.
 - `listed` with your own keys or a NaN, and snapshot types that have a `where`.
 - The cost. On 100,000 events, each call has to stay within 8 times a bare sort and lookup of as many shuffled fields. A million events are also scrubbed and restored.
-- `scrub_json` and its table: which documents share a snapshot, the order of members, that an ignored value never changes a snapshot and hides nothing else, restoring, failures, and that nothing else panics. Random documents are written as two runs of a service would write them, and compared. On 100,000 records or members, each call has to stay within 12 times the cost of reading, sorting and writing them.
+- `scrub_json` and its table: which documents share a snapshot, the order of members, that an ignored value never changes a snapshot and hides nothing else, restoring, failures, and that no document causes a panic. Random documents are written as two runs of a service would write them, and compared. On 100,000 records or members, each call has to stay within 12 times the cost of reading, sorting and writing them.
