@@ -20,3 +20,24 @@ README.md or NOTES.md allows each of these, but each could hurt a user. `@A` and
 Two more need input that a test is unlikely to have:
 - A snapshot that's too large takes its full size in memory before it's refused. 24 million zeros inside 100 arrays (48 MB) took 6.6 GB to fail with `:too_large`, and the memory grew in step with the input.
 - 540 MB of raw U+D7FF in an ignored value fails with `:too_large`, as NOTES.md says.
+
+## 2027-01-06, at 3ced597
+**No bug found.** This one looked where the review above didn't.
+
+### What I tried
+- The package as a user gets it: `stet add` in a new project, both of README.md's examples, and a release of a program that calls `scrub_json`.
+- The package's tests as JavaScript and as Wasm. All pass.
+- 100,000 records or members inside `stet test`, which doesn't optimize, including one huge member among tied ones. Each test took about 2 seconds or less natively, and under 10 as JavaScript. Also 16 tasks that each scrubbed and restored 100 levels.
+- Where a failure says that its fault is: some 55 odd documents by hand, and 3,100 damaged ones beside Python's parser, with CR LF, emoji and halves of surrogate pairs. The two agree on what's JSON, and on where it stops to within a token.
+- 43 JSON files that other programs wrote, against a small model. Every snapshot and restored document matched.
+- Some 20 more types of identifier and time, such as optionals, variants, u64, i128, Decimals, and a NaN inside a Frozen, a Box, a list or a record. Also placeholders in a Map or a Set, printed and saved as JSON.
+
+### For the owner to decide
+The tickets, README.md or NOTES.md allow each of these, but each could hurt a user. `@A` and `@B` stand for two UUIDs.
+
+1. **A reversed pair of times doesn't show if milliseconds are read as seconds.** With `created` and `paid` as times and `time_unit` left out, `{"created":"2027-01-06T09:00:00Z","paid":1799229600000}` gives `{"created":"<time 1>","paid":{"<time>":2}}`. So does the same document with `created` at 11:00, an hour after it was paid. The number is read as some 57,000 years from now, and the snapshot looks right. A call has just one unit, so a document that uses both can't be ranked rightly either. Should a number of seconds that's past the year 9999 be refused, or is a warning enough?
+2. **An identifier or a time that was never set looks like a real one.** With `id` and `user` as identifiers, `{"id":"@A","user":"@B"}` has the same snapshot when `user` is `""`, `"undefined"` or the UUID of all zeros. Likewise a `created` of `"0001-01-01T00:00:00Z"`, which Go writes for an unset time, is just `"<time 1>"`. Each is a fair renaming or retiming, but a test passes when the service has stopped filling in the field. Should such values stay, as null does?
+3. **Unrelated counters that happen to be equal change a JSON snapshot.** With `user` and `order` as identifiers, `{"user":7,"order":7}` and `{"user":7,"order":8}` have different snapshots, so a test fails whenever two tables' counters meet. README.md's cure, a variant for `Id`, needs a walk, and `scrub_json` has none. Should its caller be able to keep kinds of identifier apart?
+4. **A table from a call that ignores nothing doesn't refuse `"<ignored>"`.** Scrub `{"ms":17}` with `ms` ignored, and give the snapshot to the table from the same call without that list. `restore` returns `{"ms":"<ignored>"}`, and not `WrongTable`. That follows from today's answer to the open question in NOTES.md, so it's one more thing to weigh there.
+
+A failure's path can also be less exact than README.md suggests. `{"a.b":{"at":"x"}}` and `{"a":{"b":{"at":"x"}}}` both give `a.b.at`, an empty name doesn't show, and a path of more than about 256 bytes loses its later steps to `...`, apart from the last.
