@@ -54,14 +54,24 @@ fn Run.string(edit self) -> Written {
   Written { json: "\"{contents}\"", ordinary: "\"{ordinary}\"" }
 }
 
+// A listed string draws on the same UUIDs as the others, so that either can refer to the other.
+fn Run.listed_string(edit self) -> Written {
+  if @shape.below(4) == 0 {
+    return Written { json: "\"{70 + @pick("number", @numbers)}\"", ordinary: `"#"` }
+  }
+
+  pattern = [`"#"`, `"#"`, `"order-#"`, `"#.pdf"`, `"#/#"`, `"<id 1> #"`][@shape.below(6)]
+  var text: Text = pattern
+  while text.has('#') { text = text.replace_first("#", @uuid(@pick("uuid", @uuids))) }
+  Written { json: text, ordinary: pattern }
+}
+
 fn Run.field(edit self, name: Str, is_number: Bool) -> Written {
   if name == `"id"` and is_number {
     return Written { json: "{70 + @pick("number", @numbers)}", ordinary: "id number" }
   }
 
-  if name == `"id"` {
-    return Written { json: "\"{@uuid(@pick("uuid", @uuids))}\"", ordinary: "id string" }
-  }
+  if name == `"id"` { return @listed_string() }
 
   nanos = 1_799_229_599_999_999_999 + @pick("time", @times)
   if is_number {
