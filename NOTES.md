@@ -17,6 +17,7 @@
 11. No JSON text makes a scrub or a restore panic.
 12. What an ignored member holds never changes my snapshot.
 13. Ignoring a member hides no change anywhere else in the document.
+14. A reference to the wrong UUID changes my JSON snapshot, whether or not its member is listed as an identifier. Fresh UUIDs alone never do.
 
 ## Other rules
 The owner has settled these seven:
@@ -37,7 +38,7 @@ For any value:
 For JSON text:
 - One leading byte-order mark is skipped, and isn't restored.
 - An empty array or object is written on one line, and a snapshot has no newline at its end.
-- A listed identifier that only contains a UUID, such as "order-" and then one, is an identifier of its own, whose case matters.
+- Where tied members are sorted by their values, a listed string that's one whole identifier counts as a lone UUID, and a listed number goes before any string.
 - The number 7.0 is a different identifier from 7, since its text is.
 - A time's T and Z may be in lower case, and a space may replace the T, as RFC 3339 allows. An offset needs its colon and its minutes.
 - A leap second is read only at 23:59:60 UTC on a month's last day, and ranks between the seconds on either side of it.

@@ -87,6 +87,7 @@ test "a paid order has a link and a user" {
 **What's replaced**
 - The string or number in a listed member, at any depth, as one whole field, and likewise the items of an array there. Names match exactly. Null, true and false stay, and an object is searched as usual.
 - Every UUID in any other string or in a member name: 8-4-4-4-12 hex digits, with no ASCII letter or digit touching either end.
+- A listed identifier that contains a UUID is scrubbed as an unlisted string is, as in `"order-<id 1>"`. The UUID is the identifier, and the text around it is ordinary data.
 - Identifiers are equal when their text is, so 7 equals "7". Case is ignored only in one that's a UUID. They're numbered as they first appear in the snapshot.
 - Times rank by exact instant, to the nanosecond. A string is an RFC 3339 date and time, and a number counts from 1970. Unlisted times are ordinary data.
 - A numeric time can be up to about 1.7 × 10^29 seconds (2^127 nanoseconds) either side of 1970. A larger one, such as a "never" that's written as 1e308, fails with `:unreadable_time`.

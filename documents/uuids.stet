@@ -1,7 +1,7 @@
 // Finds the UUIDs in a text.
 
 const size = 36
-const zeros = "00000000-0000-0000-0000-000000000000"
+pub const zeros = "00000000-0000-0000-0000-000000000000"
 
 // A UUID is 8-4-4-4-12 hex digits, with no ASCII letter or digit touching either end.
 spec fn starts_at(text: [u8], at: Int) -> Bool {
@@ -63,6 +63,8 @@ proof fn no_overlap(text: [u8], first: Int, second: Int) {
 }
 
 pub fn is_uuid(text: Str) -> Bool { text.size == size and is_at(text, 0) }
+
+pub fn has_uuid(text: Str) -> Bool { not find_all(text).is_empty() }
 
 // Returns the text with each UUID replaced, from first to last.
 pub fn replace_each(text: Str, replacement: fn(Str) -> Text) -> Text {

@@ -15,9 +15,14 @@ pub fn Spelling.as_identifier(self) -> Text {
   if uuids.is_uuid(@text) { @text.lower_ascii() } else { @text }
 }
 
+// Whether a string in a listed member is one identifier. If it has a UUID and more, then just the
+// UUID is, so that it matches the same UUID anywhere else.
+fn is_one_identifier(text: Str) -> Bool { uuids.is_uuid(text) or not uuids.has_uuid(text) }
+
 pub data Time { spelling: Spelling, instant: Instant }
 
-// A name or an unlisted string. It's sorted by `zeroed`, in which each UUID is all zeros.
+// A name or a string in which only the UUIDs are volatile. It's sorted by `zeroed`, in which each
+// of them is all zeros.
 pub data Passage { text: Str, zeroed: Text }
 
 pub data Member { name: Passage, value: Value }
@@ -65,8 +70,8 @@ fn Reader.read_as(self, role: Role, node: Node) -> Value fails JsonError {
     (:number(digits), :ordinary) => :number(digits)
     (:number(digits), :id) => :id(Spelling { text: digits, is_number: true })
     (:number(digits), :time) => :time(@read_time(Spelling { text: digits, is_number: true }, node))
-    (:text(text), :ordinary) => :text(Passage { text, zeroed: uuids.zeroed(text) })
-    (:text(text), :id) => :id(Spelling { text })
+    (:text(text), :id) if is_one_identifier(text) => :id(Spelling { text })
+    (:text(text), :ordinary | :id) => :text(Passage { text, zeroed: uuids.zeroed(text) })
     (:text(text), :time) => :time(@read_time(Spelling { text }, node))
     (:list(items), _) => :list(items.map(item => @read_as(role, item)))
     (:object(members), _) => :object(@read_members(members))
@@ -133,6 +138,10 @@ fn compare(a: Value, b: Value) -> Int {
     (:text(x), :text(y)) => compare_texts(x.zeroed, y.zeroed)
     (:list(xs), :list(ys)) => compare_lists(xs, ys, compare)
     (:object(xs), :object(ys)) => compare_lists(xs, ys, compare_members)
+
+    // A string that's one identifier is shown as a lone UUID is, and so it sorts as one.
+    (:text(x), :id(y)) if not y.is_number => compare_texts(x.zeroed, uuids.zeros)
+    (:id(x), :text(y)) if not x.is_number => compare_texts(uuids.zeros, y.zeroed)
     else => kind_order(a) - kind_order(b)
   }
 }
@@ -141,12 +150,12 @@ fn kind_order(value: Value) -> Int {
   match value {
     :keyword(_) => 0
     :number(_) => 1
-    :text(_) => 2
-    :id(spelling) => if spelling.is_number { 3 } else { 4 }
-    :time(time) => if time.spelling.is_number { 5 } else { 6 }
-    :list(_) => 7
-    :object(_) => 8
-    :ignored(_) => 9
+    :id(spelling) => if spelling.is_number { 2 } else { 3 }
+    :text(_) => 3
+    :time(time) => if time.spelling.is_number { 4 } else { 5 }
+    :list(_) => 6
+    :object(_) => 7
+    :ignored(_) => 8
   }
 }
 

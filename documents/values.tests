@@ -36,7 +36,12 @@ test "members that tie are sorted by the ordinary data in their values" {
     `{"id":9}`,
     `{"n":1,"id":9}`,
     `{"id":1,"n":2}`,
+    "\{\"id\":\"/{a}\"}",
     `{"id":"1"}`,
+    "\{\"id\":\"{a}\",\"n\":1}",
+    `{"id":"1","n":2}`,
+    "\{\"id\":\"order-{a}\"}",
+    "\{\"id\":\"user-{b}\"}",
     `{"ms":9,"n":1}`,
     `{"ms":1,"n":2}`,
   ]
