@@ -31,3 +31,56 @@ test "a string that's unlisted or ignored puts no limit on the numbers" {
   expect answer_for(`{"at":1e20,"debug":{"at":"2027-02-01T00:00:00Z"}}`)
     == `{"at":{"<time>":1},"debug":"<ignored>"}`
 }
+
+// The first and last instants of those years, their neighbors, and a day in 2027 that's read in the
+// right unit and in wrong ones.
+table Numeral | seconds: Str             | milliseconds: Str        | is_in_range: Bool {
+  far_before  | "-1e20"                  | "-1e23"                  | false
+  just_before | "-62167219200.000000001" | "-62167219200000.000001" | false
+  first       | "-62167219200"           | "-62167219200000"        | true
+  today       | "1799229600"             | "1799229600000"          | true
+  last        | "253402300799.999999999" | "253402300799999.999999" | true
+  just_after  | "2.534023008e11"         | "253402300800000"        | false
+  finer_unit  | "1799229600000"          | "1799229600000000"       | false
+  nanoseconds | "1799229600000000000"    | "1799229600000000000"    | false
+}
+
+// An offset can take a string outside those years, and it's still read.
+table Spelled | json: Str {
+  earliest    | `"0000-01-01T00:00:00+23:59"`
+  today       | `"2027-01-06T10:00:00Z"`
+  latest      | `"9999-12-31T23:59:59-23:59"`
+}
+
+type Written = number(Numeral) | string(Spelled)
+type Holder = at | unlisted | debug
+
+test "the first number that's out of range is refused, wherever the string is" (
+  fields: List<(Holder, Written)>,
+  unit: TimeUnit,
+) {
+  var members = List<Text>(), out_of_range = List<Text>(), has_string = false
+  for i, (holder, written) in fields {
+    value = match written {
+      :number(number) => if unit == :seconds { number.seconds } else { number.milliseconds }
+      :string(string) => string.json
+    }
+
+    // The names count down, so the document's order isn't the snapshot's.
+    name = "m{fields.size - i}"
+    inner = if holder == :debug { "\{\"at\":{value}}" } else { value }
+    members.push("\"{name}\":\{\"{holder.name}\":[{inner}]}")
+    if holder != :at { continue }
+    match written {
+      :number(number) => if not number.is_in_range { out_of_range.push("{name}.at[0]") }
+      :string(_) => has_string = true
+    }
+  }
+
+  answer = answer_for("\{{members.join(",")}}", unit)
+  if has_string and out_of_range.first() is some(path) {
+    expect answer == refusal_at(path)
+  } else {
+    expect answer.starts_with("\{")
+  }
+}
