@@ -44,7 +44,7 @@ For JSON text:
 - A leap second is read only at 23:59:60 UTC on a month's last day, and ranks between the seconds on either side of it.
 - Zeros after a time's ninth decimal place don't make it finer than a nanosecond.
 - A raw U+D7FF counts as six bytes toward the limit on size, and not three, even in an ignored value.
-- Of several faults, a name in two lists is reported first, then bad syntax or depth, and then the first in the document's own order.
+- Of several faults, a name in two lists is reported first, then bad syntax or depth, and then the first in the document's own order. A number outside the years 0000 to 9999 is reported only if there's no other fault, and one that's too large to read is `:unreadable_time` even beside a string.
 
 For ignored members:
 - A UUID in an ignored member's name is still an identifier, as in any other name.

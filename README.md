@@ -91,6 +91,7 @@ test "a paid order has a link and a user" {
 - Identifiers are equal when their text is, so 7 equals "7". Case is ignored only in one that's a UUID. They're numbered as they first appear in the snapshot.
 - Times rank by exact instant, to the nanosecond. A string is an RFC 3339 date and time, and a number counts from 1970. Unlisted times are ordinary data.
 - A numeric time can be up to about 1.7 × 10^29 seconds (2^127 nanoseconds) either side of 1970. A larger one, such as a "never" that's written as 1e308, fails with `:unreadable_time`.
+- If any listed time in the document is a string, each numeric one has to be in the years 0000 to 9999, UTC. That catches today's milliseconds when they're read as seconds.
 
 **What's ignored**
 - The whole value of a member that `ignored` names, at any depth, becomes one `"<ignored>"`, even if it's null, an array or an object. Names match exactly. The member keeps its name, so you still see when it goes missing.
@@ -119,6 +120,7 @@ test "a paid order has a link and a user" {
 | `:repeated_name(path)` | An object has a name twice. |
 | `:names_scrubbed_alike(path)` | Two of an object's names differ only in a UUID's case. |
 | `:unreadable_time(path)`, `:time_too_fine(path)` | A listed time can't be read, or is finer than a nanosecond. |
+| `:time_out_of_range(path)` | A listed time is a string, and this is the document's first numeric one outside the years 0000 to 9999. `time_unit` may be wrong. |
 | `:listed_twice(name)` | A name is in more than one of the lists. |
 | `:too_deep`, `:too_large` | The document is nested over 100 levels deep, or it or its snapshot is 1 GiB or more, which std's parser doesn't read. |
 

@@ -21,7 +21,14 @@ pub type BadTime = unreadable | too_fine
 const second = 1_000_000_000
 const minutes_in_day = 24 * 60
 const days_in_400_years = 146_097
+const year_0_seconds = -62_167_219_200
+const year_10000_seconds = 253_402_300_800
 const decimal_digits = ascii_set("0123456789")
+
+// Whether it's in the years 0000 to 9999, UTC.
+pub fn Instant.has_four_digit_year(self) -> Bool {
+  i128(year_0_seconds) * second <= @nanos < i128(year_10000_seconds) * second
+}
 
 // Reads a valid JSON number, such as -1.5e3, as that many units since 1970.
 pub fn from_number(number: Str, unit: TimeUnit) -> Instant fails BadTime {

@@ -17,6 +17,7 @@ pub type JsonError =
   | names_scrubbed_alike(path: Text)
   | unreadable_time(path: Text)
   | time_too_fine(path: Text)
+  | time_out_of_range(path: Text)
 
 JsonError is Shown {
   fn text(self) -> Text {
@@ -30,6 +31,8 @@ JsonError is Shown {
         "the member name at {path} differs from an earlier one only in a UUID's case"
       :unreadable_time(path) => "the time at {path} can't be read"
       :time_too_fine(path) => "the time at {path} is finer than a nanosecond"
+      :time_out_of_range(path) =>
+        "the time at {path} is outside the years 0000 to 9999, so the unit may be wrong"
     }
   }
 }

@@ -59,9 +59,19 @@ fn Reader.assign(edit self, names: [Text], role: Role) fails JsonError {
   }
 }
 
-pub fn Reader.read(self, document: Node) -> Value fails JsonError { @read_as(:ordinary, document) }
+// What's known of the listed times that have been read so far.
+data TimesSeen { has_string: Bool = false, first_out_of_range: JsonError? = none }
 
-fn Reader.read_as(self, role: Role, node: Node) -> Value fails JsonError {
+pub fn Reader.read(self, document: Node) -> Value fails JsonError {
+  var seen = TimesSeen {}
+  value = @read_as(:ordinary, document, edit seen)
+
+  // Numbers keep their order in any unit, so the wrong one only matters beside a string.
+  if seen.has_string and seen.first_out_of_range is some(fault) { fail fault }
+  value
+}
+
+fn Reader.read_as(self, role: Role, node: Node, edit seen: TimesSeen) -> Value fails JsonError {
   // allow(may-not-terminate): each call goes a level down, and `parse` limits the levels.
   match (node.value(), role) {
     (_, :ignored) => :ignored(node.json())
@@ -69,17 +79,19 @@ fn Reader.read_as(self, role: Role, node: Node) -> Value fails JsonError {
     (:bool(is_true), _) => :keyword(if is_true { "true" } else { "false" })
     (:number(digits), :ordinary) => :number(digits)
     (:number(digits), :id) => :id(Spelling { text: digits, is_number: true })
-    (:number(digits), :time) => :time(@read_time(Spelling { text: digits, is_number: true }, node))
+    (:number(digits), :time) =>
+      :time(@read_time(Spelling { text: digits, is_number: true }, node, edit seen))
     (:text(text), :id) if is_one_identifier(text) => :id(Spelling { text })
     (:text(text), :ordinary | :id) => :text(Passage { text, zeroed: uuids.zeroed(text) })
-    (:text(text), :time) => :time(@read_time(Spelling { text }, node))
-    (:list(items), _) => :list(items.map(item => @read_as(role, item)))
-    (:object(members), _) => :object(@read_members(members))
+    (:text(text), :time) => :time(@read_time(Spelling { text }, node, edit seen))
+    (:list(items), _) => :list(items.map(item => @read_as(role, item, edit seen)))
+    (:object(members), _) => :object(@read_members(members, edit seen))
     (:missing | :raw, _) => panic("the whole document was parsed")
   }
 }
 
-fn Reader.read_time(self, take spelling: Spelling, node: Node) -> Time fails JsonError {
+fn Reader.read_time(self, take spelling: Spelling, node: Node, edit seen: TimesSeen) -> Time
+    fails JsonError {
   instant = {
     if spelling.is_number {
       instants.from_number(spelling.text, @unit)
@@ -93,10 +105,16 @@ fn Reader.read_time(self, take spelling: Spelling, node: Node) -> Time fails Jso
     }
   }
 
+  if not spelling.is_number {
+    seen.has_string = true
+  } else if seen.first_out_of_range is none and not instant.has_four_digit_year() {
+    seen.first_out_of_range = JsonError.time_out_of_range(path_to(node))
+  }
+
   Time { spelling, instant }
 }
 
-fn Reader.read_members(self, given: Members) -> List<Member> fails JsonError {
+fn Reader.read_members(self, given: Members, edit seen: TimesSeen) -> List<Member> fails JsonError {
   var members = List<Member>(), names = Map<Text, Str>()
   for member in given {
     name = member.name
@@ -115,7 +133,7 @@ fn Reader.read_members(self, given: Members) -> List<Member> fails JsonError {
     names[lowered] = name
     members.push(Member {
       name: Passage { text: name, zeroed: uuids.zeroed(name) },
-      value: @read_as(@roles.get(name) else :ordinary, member.value),
+      value: @read_as(@roles.get(name) else :ordinary, member.value, edit seen),
     })
   }
 

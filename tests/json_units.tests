@@ -1,5 +1,5 @@
 // Checks that a numeric time in the wrong unit is refused, if it would be ranked against a string.
-import scrub { TimeUnit }
+import scrub { TimeUnit, scrub_json }
 import ./responses { snapshot_of }
 
 // Returns the snapshot, or else the failure's message.
@@ -13,6 +13,7 @@ fn refusal_at(path: Str) -> Text {
 
 test "milliseconds that are read as seconds are refused beside a string" {
   text = `{"paid":1799229600000,"created":"2027-01-06T11:00:00Z"}`
+  expect scrub_json(text, times: ["created", "paid"]) fails :time_out_of_range("paid")
   expect answer_for(text) == refusal_at("paid")
   expect answer_for(text, :milliseconds) == `{"created":"<time 2>","paid":{"<time>":1}}`
 }
