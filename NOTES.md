@@ -18,6 +18,7 @@
 12. What an ignored member holds never changes my snapshot.
 13. Ignoring a member hides no change anywhere else in the document.
 14. A reference to the wrong UUID changes my JSON snapshot, whether or not its member is listed as an identifier. Fresh UUIDs alone never do.
+15. Restoring never puts an ignored value anywhere but in its own place.
 
 ## Other rules
 The owner has settled these seven:
@@ -48,5 +49,5 @@ For JSON text:
 
 For ignored members:
 - A UUID in an ignored member's name is still an identifier, as in any other name.
-- Every `"<ignored>"` is alike, so a table fills them in by order, whatever their members are named. It refuses a snapshot that has more or fewer.
+- A place goes by names as the snapshot shows them, with their placeholders. Only positions count in an array, so if two items are exchanged and no placeholder moves, the ignored values stay at their old positions.
 - An ignored value is restored with its members in their given order, including any whose names repeat.

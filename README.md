@@ -81,7 +81,7 @@ test "a paid order has a link and a user" {
 | Call | What it does |
 |-|-|
 | `scrub_json(text, ids, times, time_unit, ignored)` | Returns a `snapshot`, as JSON text, and its `table`. Any of the three lists can be left out, and `time_unit` is `:seconds` unless you pass `:milliseconds`. |
-| `table.restore(snapshot)` | Returns the document, without spacing, with each identifier and time spelled as it was and each ignored value put back. The snapshot may be reindented. It fails with `WrongTable` unless it has the table's placeholders, in the same order, with a number's still an object and a string's still in a string, and as many of `"<ignored>"`. |
+| `table.restore(snapshot)` | Returns the document, without spacing, with each identifier and time spelled as it was and each ignored value put back. The snapshot may be reindented. It fails with `WrongTable` unless it has the table's placeholders, in the same order, with a number's still an object and a string's still in a string, and each `"<ignored>"` in its own place. |
 | `table.identifiers()`, `table.timestamps()` | Build a Map from each placeholder to the text that it first replaced. |
 
 **What's replaced**
@@ -97,6 +97,7 @@ test "a paid order has a link and a user" {
 - The whole value of a member that `ignored` names, at any depth, becomes one `"<ignored>"`, even if it's null, an array or an object. Names match exactly. The member keeps its name, so you still see when it goes missing.
 - Nothing inside it counts as an identifier or a time, or affects the order of members. It has to be JSON, and it counts toward the limits on depth and size, but nothing else in it makes a scrub fail.
 - The table still holds the value, for `restore`. So if you ignore a secret, only the snapshot is free of it.
+- `restore` needs each `"<ignored>"` in the same order and at the same place as in the table's own snapshot. Its place is the member names and array positions that lead to it. So a formatter that reorders members can cause `WrongTable`. Other edits to ordinary data are accepted.
 
 **The snapshot** is indented by two spaces, one member or item to a line. Numbers keep their spelling, and the input's spacing and string escapes don't matter. Half of a surrogate pair is kept, and is shown as an escape such as `\ud83d`, in a table too.
 

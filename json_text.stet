@@ -52,7 +52,7 @@ pub fn JsonTable.timestamps(self) -> Map<TimePlaceholder, Text> {
 }
 
 // Returns the document that was scrubbed, with no spacing and with its members in the snapshot's
-// order. The snapshot may have been reindented.
+// order. The snapshot may have been reindented, but its ignored values can't have moved.
 pub fn JsonTable.restore(self, snapshot: Str) -> Text fails WrongTable | JsonError {
   parsed = parsing.parse(snapshot, parsing.max_depth + 1)
   halves.show(

@@ -4,23 +4,25 @@ import json { Encoder, Member, Node }
 import ../scrub { Number, Restorer, WrongTable }
 import ./escapes { Kind }
 import ./parsing { JsonError, path_to }
+import ./places { Place }
 import ./snapshots { Ignored }
 import ./values { Spelling, Time }
 
-// The ignored values that are still to be put back.
-type Pending { has_names: Bool, originals: [Text] }
+// Counts the ignored values that are still to be put back.
+type Pending { has_names: Bool, count: Size }
 
 pub fn write(snapshot: Node, ignored: Ignored, edit visit: Restorer<Spelling, Time>) -> Text
     fails WrongTable | JsonError {
   var out = Encoder.new()
-  var pending = Pending { has_names: ignored.has_names, originals: ignored.originals }
-  write_value(snapshot, edit visit, edit pending, edit out)
-  if not pending.originals.is_empty() { fail WrongTable {} }
+  var pending = Pending { has_names: ignored.has_names, count: ignored.count }
+  write_value(snapshot, ignored.root, edit visit, edit pending, edit out)
+  if pending.count > 0 { fail WrongTable {} }
   out.finish()
 }
 
 fn write_value(
   node: Node,
+  place: Place,
   edit visit: Restorer<Spelling, Time>,
   edit pending: Pending,
   edit out: Encoder,
@@ -29,20 +31,26 @@ fn write_value(
   match node.value() {
     :null | :bool(_) | :number(_) => out.add_json(node)
     :text(text) if not pending.has_names => out.add_text(restore_text(text, edit visit))
-    :text(text) if text == escapes.ignored => add_literal(pending.next(), edit out)
+    :text(text) if text == escapes.ignored => add_literal(pending.take_from(place), edit out)
     :text(text) => out.add_text(restore_text(escapes.unescape_ignored(text), edit visit))
     :list(items) => {
+      var branches = place.by_position()
       out.open_list()
-      for item in items { write_value(item, edit visit, edit pending, edit out) }
+      for position, item in items {
+        inner = branches.follow(step => step == position)
+        write_value(item, inner, edit visit, edit pending, edit out)
+      }
+
       out.close_list()
     }
-    :object(members) => write_object(members.list(), edit visit, edit pending, edit out)
+    :object(members) => write_object(members.list(), place, edit visit, edit pending, edit out)
     :missing | :raw => panic("the whole snapshot was parsed")
   }
 }
 
 fn write_object(
   members: [Member],
+  place: Place,
   edit visit: Restorer<Spelling, Time>,
   edit pending: Pending,
   edit out: Encoder,
@@ -53,7 +61,7 @@ fn write_object(
     return add_literal(number, edit out)
   }
 
-  var names = Set<Text>()
+  var names = Set<Text>(), branches = place.by_name()
   out.open_object()
   for member in members {
     name = restore_text(
@@ -63,15 +71,16 @@ fn write_object(
     if names.has(name) { fail JsonError.repeated_name(path_to(member.value)) }
     out.add_name(name)
     names.add(name)
-    write_value(member.value, edit visit, edit pending, edit out)
+    inner = branches.follow(step => step == member.name)
+    write_value(member.value, inner, edit visit, edit pending, edit out)
   }
 
   out.close_object()
 }
 
-fn Pending.next(edit self) -> Text {
-  original = @originals.first() else fail WrongTable {}
-  @originals = @originals[1..]
+fn Pending.take_from(edit self, place: Place) -> Text {
+  :value(original) = place else fail WrongTable {}
+  @count -= 1
   original
 }
 

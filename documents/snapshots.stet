@@ -3,12 +3,13 @@
 import ../scrub { Scrubber }
 import ./escapes { Kind }
 import ./layout { Layout }
+import ./places { Branch, Place }
 import ./uuids
 import ./values { Spelling, Time, Value }
 
-// The JSON text of each ignored value, in the snapshot's order. In a scrub that lists no name to
-// ignore, "<ignored>" is no placeholder, and so it isn't escaped.
-pub data Ignored { has_names: Bool, originals: List<Text> = [] }
+// A document's ignored values. In a scrub that lists no name to ignore, "<ignored>" is no
+// placeholder, and so it isn't escaped.
+pub data Ignored { has_names: Bool, count: Size = 0, root: Place = :empty }
 
 pub data Snapshot { text: Text, ignored: Ignored }
 
@@ -18,16 +19,17 @@ pub fn write(
   edit visit: Scrubber<Spelling, Time>,
 ) -> Snapshot {
   var out = Layout.new(), ignored = Ignored { has_names: has_ignored_names }
-  write_value(document, edit visit, edit ignored, edit out)
+  ignored.root = write_value(document, edit visit, edit ignored, edit out)
   Snapshot { text: out.text, ignored }
 }
 
+// Returns the ignored values that it left out.
 fn write_value(
   value: Value,
   edit visit: Scrubber<Spelling, Time>,
   edit ignored: Ignored,
   edit out: Layout,
-) {
+) -> Place {
   match value {
     :keyword(literal) | :number(literal) => out.add_literal(literal)
     :text(passage) => {
@@ -35,32 +37,41 @@ fn write_value(
       out.add_string(if ignored.has_names { escapes.escape_ignored(text) } else { text })
     }
     :ignored(original) => {
-      ignored.originals.push(original)
+      ignored.count += 1
       out.add_string(escapes.ignored)
+      return :value(original)
     }
     :id(spelling) => write_placeholder(:id, visit.id(spelling).number, spelling, edit out)
     :time(time) => write_placeholder(:time, visit.time(time).number, time.spelling, edit out)
     :list(items) => {
+      var branches = List<Branch<Int>>()
       out.open("[")
-      for item in items {
+      for position, item in items {
         out.start_item()
-        write_value(item, edit visit, edit ignored, edit out)
+        place = write_value(item, edit visit, edit ignored, edit out)
+        if place is not :empty { branches.push(Branch { step: position, place }) }
       }
 
       out.close("]")
+      if not branches.is_empty() { return :items(branches) }
     }
     :object(members) => {
+      var branches = List<Branch<Text>>()
       out.open("\{")
       for member in members {
         name = scrub_text(member.name.text, edit visit)
         is_lone_number = members.size == 1 and member.value is :number(_)
         out.start_member(if is_lone_number { escapes.escape_name(name) } else { name })
-        write_value(member.value, edit visit, edit ignored, edit out)
+        place = write_value(member.value, edit visit, edit ignored, edit out)
+        if place is not :empty { branches.push(Branch { step: name, place }) }
       }
 
       out.close("}")
+      if not branches.is_empty() { return :members(branches) }
     }
   }
+
+  :empty
 }
 
 fn scrub_text(text: Str, edit visit: Scrubber<Spelling, Time>) -> Text {

@@ -2,7 +2,7 @@
 import json
 import random { Rng }
 import scrub { WrongTable }
-import ./responses { scrubbed }
+import ./responses { scrubbed, with_uuids }
 
 fn restored(document: Str, snapshot: Str) -> Text {
   scrubbed(document, ignored: ["ms", "token"]).table.restore(snapshot)
@@ -22,6 +22,16 @@ test "a snapshot whose ignored values have moved is refused" {
 
 test "ordinary data can still be edited and moved" {
   expect restored(`{"ms":17,"n":1}`, `{"n":2,"ms":"<ignored>"}`) == `{"n":2,"ms":17}`
+}
+
+test "a place goes by the snapshot's names, however they're escaped" {
+  document = `{"@a":{"<id 1>\ud83d":{"ms":17}}}`
+  expect restored(document, `{"\u003cid 1>":{"<!id 1>\uD83D":{"\u006ds":"<ignored>"}}}`)
+    == with_uuids(document)
+  expect restored(
+    document,
+    `{"to <id 1>":{"<!id 1>\ud83d":{"ms":"<ignored>"}}}`,
+  ) fails WrongTable {}
 }
 
 type Shape = ordinary | ignored | list(List<Shape>) | object(List<(Text, Shape)>)
