@@ -30,3 +30,31 @@ test "listing a string that has a UUID makes no difference" (first: Reference, s
   text = "\{\"@A\":\{\"id\":{first.json()}},\"@B\":\{\"id\":{second.json()}}}"
   expect snapshot_of(text, ["id"]) == snapshot_of(text)
 }
+
+test "an identifier that was never set shows" {
+  expect snapshot_of(`{"id":"@A","user":"@B"}`, ["id", "user"]) == `{"id":"<id 1>","user":"<id 2>"}`
+  unset = with_uuids(each("", "@Z"))
+  expect snapshot_of(`{"id":"@A","user":"@B"}`.replace("@B", unset), ["id", "user"])
+    == `{"id":"<id 1>","user":"@B"}`.replace("@B", unset)
+}
+
+test "it takes no number wherever it is, though other stand-ins do" {
+  text = `{"id":["","@Z","order-@Z",0,"undefined","@A"],"url":"/users/@Z/orders/@A"}`
+  expect snapshot_of(text, ["id"]) == with_uuids(
+    `{"id":["","@Z","order-@Z",{"<id>":1},"<id 2>","<id 3>"],"url":"/users/@Z/orders/<id 3>"}`
+  )
+  expect snapshot_of(`{"at":"0001-01-01T00:00:00Z"}`, times: ["at"]) == `{"at":"<time 1>"}`
+}
+
+test "the all-zero UUID goes before a placeholder that it would tie with" {
+  expect snapshot_of(each(`{"@A":1,"@Z":1}`, `{"@Z":1,"@B":1}`))
+    == with_uuids(`{"@Z":1,"<id 1>":1}`)
+  expect snapshot_of(each(`{"@A":"@B","@B":"@Z"}`, `{"@B":"@Z","@A":"@B"}`))
+    == with_uuids(`{"<id 1>":"@Z","<id 2>":"<id 1>"}`)
+}
+
+test "that comes after the rest of the text, and before the members' values" {
+  expect snapshot_of(`{"@Z/b":1,"@A/a":1}`) == with_uuids(`{"<id 1>/a":1,"@Z/b":1}`)
+  expect snapshot_of(`{"@A/@A":1,"@A/@Z":2,"@Z/@A":3,"@Z/@Z":4}`)
+    == with_uuids(`{"@Z/@Z":4,"@Z/<id 1>":3,"<id 1>/@Z":2,"<id 1>/<id 1>":1}`)
+}

@@ -4,10 +4,11 @@ import scrub { ScrubbedJson, TimeUnit, scrub_json }
 
 pub const a = "3f2b8c1e-9a4d-4e7b-8c21-5d6f7a8b9c0d"
 pub const b = "07bc5e92-1c3a-4f60-b7d4-2e8a91c0f5d3"
+pub const zeros = "00000000-0000-0000-0000-000000000000"
 
-// @A and @B stand for two UUIDs, and @a for the first in upper case.
+// @A and @B stand for two UUIDs, @a for the first in upper case, and @Z for the all-zero one.
 pub fn with_uuids(text: Str) -> Text {
-  text.replace("@A", a).replace("@a", a.upper_ascii()).replace("@B", b)
+  text.replace("@A", a).replace("@a", a.upper_ascii()).replace("@B", b).replace("@Z", zeros)
 }
 
 // Every document that's scrubbed is also restored, from its snapshot with and without spacing.
