@@ -4,7 +4,7 @@ import json { Sample }
 import random { Rng }
 import scrub { scrub_json }
 import time { Timestamp }
-import ./responses { scrubbed }
+import ./responses { scrubbed, zeros }
 
 // A document picks from three UUIDs, three numbered identifiers and three times.
 type Pick = Int where 0 <= it <= 2
@@ -20,6 +20,8 @@ data Run {
   noise: Rng,
   shuffles: Bool,
   debugging: Debugging = :off,
+  unset: Pick? = none,  // The run forgets to fill in this identifier, wherever it's in a string.
+  has_forgotten: Bool = false,
   used: List<(Text, Int, Int)> = [],  // The kind, the pick and what it became, for each field.
 }
 
@@ -39,11 +41,21 @@ fn Run.uuid(edit self, number: Int) -> Text {
   if @noise.below(2) == 0 { uuid.upper_ascii() } else { uuid }
 }
 
+// Picks an identifier, or returns none if it's the one that the run leaves unset.
+fn Run.pick_id(edit self, kind: Str, choices: [Pick; 3]) -> Int? {
+  picked = @pick(kind, choices)
+  if @unset != picked { return picked }
+  @has_forgotten = true
+  none
+}
+
+fn Run.pick_uuid(edit self) -> Text { @uuid(@pick_id("uuid", @uuids) else return zeros) }
+
 fn Run.string(edit self) -> Written {
   var contents = "", ordinary = ""
   for _ in 0..@shape.below(4) {
-    part = ["<id 1>", "<!id 1>", "<id ", "<id>", ">", "/", "", ""][@shape.below(8)]
-    contents.add(if part == "" { "_{@uuid(@pick("uuid", @uuids))}_" } else { part })
+    part = ["<id 1>", "<!id 1>", "<id ", "<id>", ">", "/", "_{zeros}_", "", ""][@shape.below(9)]
+    contents.add(if part == "" { "_{@pick_uuid()}_" } else { part })
     ordinary.add(if part == "" { "#" } else { part })
   }
 
@@ -56,13 +68,18 @@ fn Run.string(edit self) -> Written {
 
 // A listed string draws on the same UUIDs as the others, so that either can refer to the other.
 fn Run.listed_string(edit self) -> Written {
+  if @shape.below(6) == 0 {
+    return plain(if @shape.below(2) == 0 { `""` } else { "\"{zeros}\"" })
+  }
+
   if @shape.below(4) == 0 {
-    return Written { json: "\"{70 + @pick("number", @numbers)}\"", ordinary: `"#"` }
+    number = @pick_id("number", @numbers) else return plain(`""`)
+    return Written { json: "\"{70 + number}\"", ordinary: `"#"` }
   }
 
   pattern = [`"#"`, `"#"`, `"order-#"`, `"#.pdf"`, `"#/#"`, `"<id 1> #"`][@shape.below(6)]
   var text: Text = pattern
-  while text.has('#') { text = text.replace_first("#", @uuid(@pick("uuid", @uuids))) }
+  while text.has('#') { text = text.replace_first("#", @pick_uuid()) }
   Written { json: text, ordinary: pattern }
 }
 
@@ -110,6 +127,7 @@ fn Run.debug_value(edit self, depth: Int) -> Written {
 
 fn Run.object(edit self, depth: Int) -> Written {
   var names: List<Written> = [`"id"`, `"at"`, `"<id>"`, `"<!id>"`, `"<time 1>"`].map(plain)
+  names.push(plain("\"{zeros}\""))
   names.retain(_ => @shape.below(3) == 0)
   if @debugging != :off and @shape.below(2) == 0 { names.push(plain(`"debug"`)) }
 
@@ -179,6 +197,13 @@ test "renaming, respelling and reordering members never change a snapshot" (seed
 
 test "merged identifiers always do" (seed: u64, uuids: [Pick; 3], numbers: [Pick; 3]) {
   expect_sameness(seed, uuids, numbers, [0, 1, 2])
+}
+
+test "so does an identifier that's left unset" (seed: u64, unset: Pick) {
+  var first = first_run(seed, :off)
+  var second = Run { ..first, unset, noise: random.new(2), shuffles: true }
+  is_shared = first.snapshot() == second.snapshot()
+  expect is_shared == not second.has_forgotten
 }
 
 test "a retiming does unless it keeps order and ties" (seed: u64, times: [Pick; 3]) {
