@@ -19,6 +19,7 @@
 13. Ignoring a member hides no change anywhere else in the document.
 14. A reference to the wrong UUID changes my JSON snapshot, whether or not its member is listed as an identifier. Fresh UUIDs alone never do.
 15. Restoring never puts an ignored value anywhere but in its own place.
+16. An identifier that becomes an empty string or the all-zero UUID changes my JSON snapshot. Neither is an identifier.
 
 ## Other rules
 The owner has settled these seven:
@@ -40,6 +41,8 @@ For JSON text:
 - One leading byte-order mark is skipped, and isn't restored.
 - An empty array or object is written on one line, and a snapshot has no newline at its end.
 - Where tied members are sorted by their values, a listed string that's one whole identifier counts as a lone UUID, and a listed number goes before any string.
+- Of two names that tie but for an all-zero UUID, the one that has it first goes first, whatever the members' values are.
+- A listed time that's empty or the all-zero UUID can't be read, and so it fails.
 - The number 7.0 is a different identifier from 7, since its text is.
 - A time's T and Z may be in lower case, and a space may replace the T, as RFC 3339 allows. An offset needs its colon and its minutes.
 - A leap second is read only at 23:59:60 UTC on a month's last day, and ranks between the seconds on either side of it.

@@ -88,6 +88,7 @@ test "a paid order has a link and a user" {
 - The string or number in a listed member, at any depth, as one whole field, and likewise the items of an array there. Names match exactly. Null, true and false stay, and an object is searched as usual.
 - Every UUID in any other string or in a member name: 8-4-4-4-12 hex digits, with no ASCII letter or digit touching either end.
 - A listed identifier that contains a UUID is scrubbed as an unlisted string is, as in `"order-<id 1>"`. The UUID is the identifier, and the text around it is ordinary data.
+- An empty string and the all-zero UUID aren't identifiers. They stay as ordinary data and take no number, so an identifier that was never set shows.
 - Identifiers are equal when their text is, so 7 equals "7". Case is ignored only in one that's a UUID. They're numbered as they first appear in the snapshot.
 - Times rank by exact instant, to the nanosecond. A string is an RFC 3339 date and time, and a number counts from 1970. Unlisted times are ordinary data.
 - A numeric time can be up to about 1.7 × 10^29 seconds (2^127 nanoseconds) either side of 1970. A larger one, such as a "never" that's written as 1e308, fails with `:unreadable_time`.
@@ -101,7 +102,7 @@ test "a paid order has a link and a user" {
 
 **The snapshot** is indented by two spaces, one member or item to a line. Numbers keep their spelling, and the input's spacing and string escapes don't matter. Half of a surrogate pair is kept, and is shown as an escape such as `\ud83d`, in a table too.
 
-**Order.** Arrays keep theirs. Members are sorted by name, by code point, counting each UUID as all zeros. Members that tie are sorted by their values, with the identifiers, times and ignored values left out. That goes by kind and then by text, so 10 comes before 9.
+**Order.** Arrays keep theirs. Members are sorted by name, by code point, counting each UUID as all zeros. Where names or strings otherwise tie, the all-zero UUID goes before a placeholder. Members that tie are sorted by their values, with the identifiers, times and ignored values left out. That goes by kind and then by text, so 10 comes before 9.
 
 **The limit:** members that still tie keep their given order. So if an object is keyed by UUIDs, some of its values differ only in identifiers, times and ignored values, and your service varies their order, then the snapshot can vary too.
 

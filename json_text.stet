@@ -12,7 +12,8 @@ pub type JsonTable { fields: Table<values.Spelling, values.Time>, ignored: snaps
 // Returns the document's snapshot, as sorted and indented JSON text, and its table. It replaces the
 // strings and numbers in the members that `ids` and `times` name, and every UUID, though never the
 // text around one. A time is an RFC 3339 string, or a number of `time_unit` since 1970. The whole
-// value of a member that `ignored` names is shown as "<ignored>".
+// value of a member that `ignored` names is shown as "<ignored>". An empty string and the all-zero
+// UUID aren't identifiers, so they stay.
 pub fn scrub_json(
   text: Str,
   ids: [Text] = [],

@@ -75,7 +75,9 @@ fn write_value(
 }
 
 fn scrub_text(text: Str, edit visit: Scrubber<Spelling, Time>) -> Text {
-  uuids.replace_each(escapes.escape(text), found => visit.id(Spelling { text: found }).text())
+  uuids.replace_each(escapes.escape(text), found => {
+    if values.is_unset(found) { found } else { visit.id(Spelling { text: found }).text() }
+  })
 }
 
 fn write_placeholder(kind: Kind, number: Int, original: Spelling, edit out: Layout) {

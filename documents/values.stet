@@ -5,7 +5,7 @@ import json { Members, Node }
 import ./halves
 import ./instants { Instant, TimeUnit }
 import ./parsing { JsonError, path_to }
-import ./uuids
+import ./uuids { SortKey }
 
 // A volatile field as it was written: a string's contents, or a number's digits.
 pub data Spelling { text: Text, is_number: Bool = false }
@@ -15,15 +15,19 @@ pub fn Spelling.as_identifier(self) -> Text {
   if uuids.is_uuid(@text) { @text.lower_ascii() } else { @text }
 }
 
+// A service sends these for an identifier that it never filled in, so they're ordinary data.
+pub fn is_unset(text: Str) -> Bool { text.is_empty() or text == uuids.zeros }
+
 // Whether a string in a listed member is one identifier. If it has a UUID and more, then just the
 // UUID is, so that it matches the same UUID anywhere else.
-fn is_one_identifier(text: Str) -> Bool { uuids.is_uuid(text) or not uuids.has_uuid(text) }
+fn is_one_identifier(text: Str) -> Bool {
+  not is_unset(text) and (uuids.is_uuid(text) or not uuids.has_uuid(text))
+}
 
 pub data Time { spelling: Spelling, instant: Instant }
 
-// A name or a string in which only the UUIDs are volatile. It's sorted by `zeroed`, in which each
-// of them is all zeros.
-pub data Passage { text: Str, zeroed: Text }
+// A name or a string in which only the UUIDs are volatile.
+pub data Passage { text: Str, key: SortKey }
 
 pub data Member { name: Passage, value: Value }
 
@@ -82,7 +86,7 @@ fn Reader.read_as(self, role: Role, node: Node, edit seen: TimesSeen) -> Value f
     (:number(digits), :time) =>
       :time(@read_time(Spelling { text: digits, is_number: true }, node, edit seen))
     (:text(text), :id) if is_one_identifier(text) => :id(Spelling { text })
-    (:text(text), :ordinary | :id) => :text(Passage { text, zeroed: uuids.zeroed(text) })
+    (:text(text), :ordinary | :id) => :text(Passage { text, key: uuids.sort_key(text) })
     (:text(text), :time) => :time(@read_time(Spelling { text }, node, edit seen))
     (:list(items), _) => :list(items.map(item => @read_as(role, item, edit seen)))
     (:object(members), _) => :object(@read_members(members, edit seen))
@@ -132,7 +136,7 @@ fn Reader.read_members(self, given: Members, edit seen: TimesSeen) -> List<Membe
 
     names[lowered] = name
     members.push(Member {
-      name: Passage { text: name, zeroed: uuids.zeroed(name) },
+      name: Passage { text: name, key: uuids.sort_key(name) },
       value: @read_as(@roles.get(name) else :ordinary, member.value, edit seen),
     })
   }
@@ -146,20 +150,20 @@ fn Reader.read_members(self, given: Members, edit seen: TimesSeen) -> List<Membe
 // that a snapshot shows, apart from its placeholders' numbers, and at nothing that it doesn't.
 
 fn compare_members(a: Member, b: Member) -> Int {
-  by_name = compare_texts(a.name.zeroed, b.name.zeroed)
+  by_name = compare_keys(a.name.key, b.name.key)
   if by_name != 0 { by_name } else { compare(a.value, b.value) }
 }
 
 fn compare(a: Value, b: Value) -> Int {
   match (a, b) {
     (:keyword(x), :keyword(y)) | (:number(x), :number(y)) => compare_texts(x, y)
-    (:text(x), :text(y)) => compare_texts(x.zeroed, y.zeroed)
+    (:text(x), :text(y)) => compare_keys(x.key, y.key)
     (:list(xs), :list(ys)) => compare_lists(xs, ys, compare)
     (:object(xs), :object(ys)) => compare_lists(xs, ys, compare_members)
 
     // A string that's one identifier is shown as a lone UUID is, and so it sorts as one.
-    (:text(x), :id(y)) if not y.is_number => compare_texts(x.zeroed, uuids.zeros)
-    (:id(x), :text(y)) if not x.is_number => compare_texts(uuids.zeros, y.zeroed)
+    (:text(x), :id(y)) if not y.is_number => compare_keys(x.key, uuids.placeholder_key)
+    (:id(x), :text(y)) if not x.is_number => compare_keys(uuids.placeholder_key, y.key)
     else => kind_order(a) - kind_order(b)
   }
 }
@@ -184,6 +188,14 @@ fn compare_lists<T>(a: [T], b: [T], compare_items: fn(T, T) -> Int) -> Int {
   }
 
   a.size - b.size
+}
+
+fn compare_keys(a: SortKey, b: SortKey) -> Int {
+  by_text = compare_texts(a.zeroed, b.zeroed)
+  if by_text != 0 { return by_text }
+
+  // The first to have zeros where the other has a placeholder goes first, so a longer list does.
+  compare_lists(b.unset, a.unset, (in_b, in_a) => in_a - in_b)
 }
 
 // UTF-8's bytes sort as its code points do.

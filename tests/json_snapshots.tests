@@ -50,7 +50,7 @@ test "identifiers are equal when their text is, and only a UUID's case is ignore
   ])
     == `{"ID":7,"id":{"<id>":1},"refs":["<id 1>",{"<id>":2},null,["<id 3>","<id 4>"],{"id":{"<id>":2},"n":8}]}`
   expect snapshot_of(`{"id":["o-@A","o-@a","@A","@a",7,7.0,"",false]}`, ["id", "id"])
-    == `{"id":["o-<id 1>","o-<id 1>","<id 1>","<id 1>",{"<id>":2},{"<id>":3},"<id 4>",false]}`
+    == `{"id":["o-<id 1>","o-<id 1>","<id 1>","<id 1>",{"<id>":2},{"<id>":3},"",false]}`
   expect snapshot_of(`{"id":["o@A","o@a"]}`, ["id"]) == `{"id":["<id 1>","<id 2>"]}`
 }
 
