@@ -10,9 +10,10 @@ test "a link to the wrong order shows, though its identifier has a prefix" {
 }
 
 test "a listed string is one whole identifier only if it has no UUID" {
-  result = scrubbed(`{"id":["urn:uuid:@a","@A","@B/@A","x@A","ord_7","<id 1> @B"]}`, ["id"])
+  result =
+    scrubbed(`{"id":["urn:uuid:@a","@A","@B/@A","x@A","ord_7","<id 1> @B","a%2F@B"]}`, ["id"])
   expect unspaced(result.snapshot)
-    == `{"id":["urn:uuid:<id 1>","<id 1>","<id 2>/<id 1>","<id 3>","<id 4>","<!id 1> <id 2>"]}`
+    == `{"id":["urn:uuid:<id 1>","<id 1>","<id 2>/<id 1>","<id 3>","<id 4>","<!id 1> <id 2>","a%2F<id 2>"]}`
   expect result.table.identifiers().values() == ["@a", "@B", "x@A", "ord_7"].map(with_uuids)
 }
 
@@ -57,4 +58,11 @@ test "that comes after the rest of the text, and before the members' values" {
   expect snapshot_of(`{"@Z/b":1,"@A/a":1}`) == with_uuids(`{"<id 1>/a":1,"@Z/b":1}`)
   expect snapshot_of(`{"@A/@A":1,"@A/@Z":2,"@Z/@A":3,"@Z/@Z":4}`)
     == with_uuids(`{"@Z/@Z":4,"@Z/<id 1>":3,"<id 1>/@Z":2,"<id 1>/<id 1>":1}`)
+}
+
+test "a UUID is found after a percent sign and two hex digits, and nothing is decoded" {
+  text = `["@A","/login?to=%2Forders%2F@A","user%3d@B%26x",{"%20@a":1},"2F@A","%2G@A","%252F@A","%2F@A0"]`
+  expect snapshot_of(text) == with_uuids(
+    `["<id 1>","/login?to=%2Forders%2F<id 1>","user%3d<id 2>%26x",{"%20<id 1>":1},"2F@A","%2G@A","%252F@A","%2F@A0"]`
+  )
 }
