@@ -3,7 +3,8 @@
 const size = 36
 pub const zeros = "00000000-0000-0000-0000-000000000000"
 
-// A UUID is 8-4-4-4-12 hex digits, with no ASCII letter or digit touching either end.
+// A UUID is 8-4-4-4-12 hex digits, with no ASCII letter or digit touching either end. A percent
+// sign and two hex digits just before it don't count as touching it.
 spec fn starts_at(text: [u8], at: Int) -> Bool {
   0 <= at <= text.size - 36
     and (every i in at..at + 36 {
@@ -13,7 +14,11 @@ spec fn starts_at(text: [u8], at: Int) -> Bool {
         text[i] is '0'..='9' | 'a'..='f' | 'A'..='F'
       }
     })
-    and (at == 0 or text[at - 1] is not '0'..='9' | 'a'..='z' | 'A'..='Z')
+    and (at == 0
+      or text[at - 1] is not '0'..='9' | 'a'..='z' | 'A'..='Z'
+      or (at >= 3
+        and text[at - 3] == '%'
+        and every i in at - 2..at { text[i] is '0'..='9' | 'a'..='f' | 'A'..='F' }))
     and (at + 36 == text.size or text[at + 36] is not '0'..='9' | 'a'..='z' | 'A'..='Z')
 }
 

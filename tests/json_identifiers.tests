@@ -66,3 +66,13 @@ test "a UUID is found after a percent sign and two hex digits, and nothing is de
     `["<id 1>","/login?to=%2Forders%2F<id 1>","user%3d<id 2>%26x",{"%20<id 1>":1},"2F@A","%2G@A","%252F@A","%2F@A0"]`
   )
 }
+
+test "percent-encoding a text never hides its UUID" (before: Text, separator: u8, after: Text) {
+  if separator.is_letter() or separator.is_digit() { return }
+  encoded = concat([before, [separator]]).percent_encode()
+  for head in [encoded, encoded.lower_ascii()] {
+    url = "\"{head}@A{"/{after}".percent_encode()}\""
+    text = "\{\"id\":{url},\"links\":\{{url}:{url}}}"
+    expect snapshot_of(text, ["id"]) == text.replace("@A", "<id 1>")
+  }
+}
