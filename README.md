@@ -86,7 +86,7 @@ test "a paid order has a link and a user" {
 
 **What's replaced**
 - The string or number in a listed member, at any depth, as one whole field, and likewise the items of an array there. Names match exactly. Null, true and false stay, and an object is searched as usual.
-- Every UUID in any other string or in a member name: 8-4-4-4-12 hex digits, with no ASCII letter or digit touching either end.
+- Every UUID in any other string or in a member name: 8-4-4-4-12 hex digits, with no ASCII letter or digit touching either end. A percent sign and two hex digits just before it, as in `%2F`, don't count as touching it. Nothing is decoded.
 - A listed identifier that contains a UUID is scrubbed as an unlisted string is, as in `"order-<id 1>"`. The UUID is the identifier, and the text around it is ordinary data.
 - An empty string and the all-zero UUID aren't identifiers. They stay as ordinary data and take no number, so an identifier that was never set shows.
 - Identifiers are equal when their text is, so 7 equals "7". Case is ignored only in one that's a UUID. They're numbered as they first appear in the snapshot.
@@ -163,7 +163,7 @@ For a list of floats, `scrub` fails exactly when one is a NaN, and names the fir
 With the package's own walks, none of those calls panics, unless a tree is so deep that the walk runs out of stack.
 
 For JSON text, just three parts are proved, and the rest of `scrub_json` and its table is only tested:
-- **Finding UUIDs.** The search finds every UUID that no ASCII letter or digit touches, and nothing else. No two overlap. Replacing what it finds is only tested.
+- **Finding UUIDs.** The search finds every UUID that no ASCII letter or digit touches, apart from the two hex digits of a percent escape just before it, and nothing else. No two overlap. Replacing what it finds is only tested.
 - **Undoing an escape.** A single escape of any kind (see "Escapes") reads back as the original text, and never as a placeholder. Noticing every lookalike, and escaping a whole string or document, are only tested. So it's tested, and not proved, that your data can't pass for a placeholder in a snapshot.
 - **Reading a time.** Turning a string or a number into an instant never panics. Getting the right instant, and saying where a bad time is, are only tested.
 

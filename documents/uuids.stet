@@ -30,14 +30,21 @@ fn is_at(text: [u8], at: Size) -> Bool {
     return false
   }
 
-  if at > 0 and is_letter_or_digit(text[at - 1]) { return false }
-  if at + size < text.size and is_letter_or_digit(text[at + size]) { return false }
-  every i in 0..size {
-    i is 8 | 13 | 18 | 23 or text[at + i].to_digit(16) is not none
+  if at > 0 and is_letter_or_digit(text[at - 1]) and not ends_in_percent_escape(text[..at]) {
+    return false
   }
+
+  if at + size < text.size and is_letter_or_digit(text[at + size]) { return false }
+  every i in 0..size { i is 8 | 13 | 18 | 23 or is_hex(text[at + i]) }
 }
 
+fn is_hex(byte: u8) -> Bool { byte.to_digit(16) is not none }
+
 fn is_letter_or_digit(byte: u8) -> Bool { byte.is_letter() or byte.is_digit() }
+
+fn ends_in_percent_escape(text: [u8]) -> Bool {
+  text.last_items(3) is ['%', high, low] and is_hex(high) and is_hex(low)
+}
 
 // Returns where each UUID starts.
 fn find_all(text: [u8]) -> List<Size> {

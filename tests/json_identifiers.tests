@@ -70,9 +70,20 @@ test "a UUID is found after a percent sign and two hex digits, and nothing is de
 test "percent-encoding a text never hides its UUID" (before: Text, separator: u8, after: Text) {
   if separator.is_letter() or separator.is_digit() { return }
   encoded = concat([before, [separator]]).percent_encode()
+  tail = "/{after}".percent_encode()
   for head in [encoded, encoded.lower_ascii()] {
-    url = "\"{head}@A{"/{after}".percent_encode()}\""
-    text = "\{\"id\":{url},\"links\":\{{url}:{url}}}"
-    expect snapshot_of(text, ["id"]) == text.replace("@A", "<id 1>")
+    url = "\"{head}@A{tail}\""
+    text = "[\"@A\",\"{head}\",\"{tail}\",\{\"id\":{url}},\{{url}:{url}}]"
+    snapshot = json.parse(snapshot_of(text, ["id"]))
+    items = snapshot.root().items().list()
+
+    // The head and the tail may have UUIDs of their own, so it goes by how each is shown alone.
+    shown = "\"{items[1].text()}<id 1>{items[2].text()}\""
+    expect items[3].json() == "\{\"id\":{shown}}" and items[4].json() == "\{{shown}:{shown}}"
   }
+}
+
+test "a UUID can still begin just after a percent sign" {
+  expect snapshot_of(`["%00@A%2Faaaaaa-aaaa-aaaa-aaaa-aaaaaaaaaaaa","LIKE %@A%"]`)
+    == `["%00<id 1>%<id 2>","LIKE %<id 1>%"]`
 }
