@@ -77,6 +77,12 @@ fn main() {
   )
   check("records", json.raw_list(records), count, count)
   check("ignored in each record", json.raw_list(records), count, count, ["url"])
+  prefixed = records.map(record => record.replace(`"id":"`, `"id":"order%2F`))
+  check("identifiers with a prefix", json.raw_list(prefixed), count, count)
+
+  // Working out a fault's path is slow, so it mustn't be done for each of these.
+  nanoseconds = ranks.map(rank => "\{\"at\":{1_799_229_600_000_000_000 + rank}}")
+  check("times past the year 9999", json.raw_list(nanoseconds), 0, count)
 
   named = keyed_by(uuids, i => "\{\"name\":\"user {ranks[i]}\"}")
   check("keyed by UUIDs", named, count, 0)
@@ -90,4 +96,9 @@ fn main() {
 
   check("tied at every level", nested, count, 0)
   check("one large ignored value", "\{\"debug\":{nested}}", 0, 0, ["debug"])
+
+  // Each ignored value's place mustn't cost as much as its whole path.
+  var buried = json.raw_list(ranks.map(rank => "\{\"debug\":{rank}}"))
+  for _ in 0..20 { buried = "\{\"{"n".repeat(10_000)}\":{buried}}" }
+  check("ignored below long names", buried, 0, 0, ["debug"])
 }
