@@ -1,7 +1,7 @@
 # Notes
 
 ## Open questions about the spec
-- **Should an ordinary `"<ignored>"` be escaped in every call?** Rule 8 says that it mustn't pass for the placeholder, but calls that leave the list out have to keep working. Here it becomes `"<!ignored>"` only in a call that lists a name to ignore, so no stored snapshot changes. The price is that listing a first name changes how that one string shows, even if the name never occurs.
+None.
 
 ## Rules that must always hold
 1. A run that only has fresh identifiers, and other times in the same order, gives me the same snapshot.
@@ -22,7 +22,7 @@
 16. An identifier that becomes an empty string or the all-zero UUID changes my JSON snapshot. Neither is an identifier.
 
 ## Other rules
-The owner has settled these seven:
+The owner has settled these ten:
 - Listing a value's fields is optional. Without `listed`, a walk panics if its result's type has a `where` about repeats or order.
 - A user's own walk must keep its data. A scrub doesn't refuse one that loses some.
 - Equality and order are the types' own `==` and `<`, or those of a key that the user works out from each field. A bare comparison function isn't accepted.
@@ -30,9 +30,12 @@ The owner has settled these seven:
 - A table restores by order. A Map that's equal to its snapshot, but whose placeholders the walk meets in another order, fails with `WrongTable`, or swaps two spellings if the placeholders that moved are equal.
 - Tied JSON members that differ only in their times keep their given order. A placeholder's kind and place count in the sort, and its number doesn't, so `{"id":7}` and `{"id":"7"}` don't tie.
 - A numeric time that's too large to read is refused, so a "never" that's written as 1e308 fails.
+- An ordinary `"<ignored>"` is escaped only in a call that lists a name to ignore. Any other call's table treats it as data.
+- Tied JSON members that differ only in ignored values keep their given order.
+- In JSON text, user 7 and order 7 share a placeholder.
 
 For any value:
-- A table is matched to a snapshot by its placeholders alone, in the order that the walk visits them, with identifiers and times each in their own order. So it also accepts another run's snapshot, or one whose ordinary data was edited, if it has the same placeholders in the same order, and fills in its own identifiers and times.
+- A table is matched to a snapshot by its placeholders alone, in the order that the walk visits them, with identifiers and times each in their own order. So it also accepts another run's snapshot, or one whose ordinary data was edited, if it has the same placeholders in the same order, and fills in its own identifiers and times. In JSON text, each ignored value has to keep its place too.
 - Where fields that share a placeholder are spelled differently, `identifiers()` and `timestamps()` show the first that the walk visited.
 - Float times may be infinite, and 0.0 ties with -0.0. Of several NaNs, the failure names the first that the walk visited.
 - If the walk visits other spellings than were listed, by the user or by its first run, the table keeps those of the run that made the snapshot.
@@ -48,9 +51,9 @@ For JSON text:
 - A leap second is read only at 23:59:60 UTC on a month's last day, and ranks between the seconds on either side of it.
 - Zeros after a time's ninth decimal place don't make it finer than a nanosecond.
 - A raw U+D7FF counts as six bytes toward the limit on size, and not three, even in an ignored value.
-- Of several faults, a name in two lists is reported first, then bad syntax or depth, and then the first in the document's own order. A number outside the years 0000 to 9999 is reported only if there's no other fault, and one that's too large to read is `:unreadable_time` even beside a string.
+- Of several faults, a name in two lists is reported first, then bad syntax or depth, and then the first in the document's own order. A number outside the years 0000 to 9999 is reported after all of those, and one that's too large to read is `:unreadable_time` even beside a string.
 
 For ignored members:
 - A UUID in an ignored member's name is still an identifier, as in any other name.
-- A place goes by names as the snapshot shows them, with their placeholders. Only positions count in an array, so if two items are exchanged and no placeholder moves, the ignored values stay at their old positions.
+- A place goes by names as the snapshot shows them, with their placeholders, so a UUID's case is no part of it. Only positions count in an array, so if two items are exchanged and no placeholder moves, the ignored values stay at their old positions.
 - An ignored value is restored with its members in their given order, including any whose names repeat.

@@ -85,7 +85,7 @@ test "a paid order has a link and a user" {
 | `table.identifiers()`, `table.timestamps()` | Build a Map from each placeholder to the text that it first replaced. |
 
 **What's replaced**
-- The string or number in a listed member, at any depth, as one whole field, and likewise the items of an array there. Names match exactly. Null, true and false stay, and an object is searched as usual.
+- The string or number in a listed member, at any depth, as one whole field apart from the cases below, and likewise the items of an array there. Names match exactly. Null, true and false stay, and an object is searched as usual.
 - Every UUID in any other string or in a member name: 8-4-4-4-12 hex digits, with no ASCII letter or digit touching either end. A percent sign and two hex digits just before it, as in `%2F`, don't count as touching it. Nothing is decoded.
 - A listed identifier that contains a UUID is scrubbed as an unlisted string is, as in `"order-<id 1>"`. The UUID is the identifier, and the text around it is ordinary data.
 - An empty string and the all-zero UUID aren't identifiers. They stay as ordinary data and take no number, so an identifier that was never set shows.
@@ -104,8 +104,6 @@ test "a paid order has a link and a user" {
 
 **Order.** Arrays keep theirs. Members are sorted by name, by code point, counting each UUID as all zeros. Where names or strings otherwise tie, the all-zero UUID goes before a placeholder. Members that tie are sorted by their values, with the identifiers, times and ignored values left out. That goes by kind and then by text, so 10 comes before 9.
 
-**The limit:** members that still tie keep their given order. So if an object is keyed by UUIDs, some of its values differ only in identifiers, times and ignored values, and your service varies their order, then the snapshot can vary too.
-
 **Escapes.** What could pass for a placeholder gets a `!` after its `<`. So does what looks escaped already, and `restore` takes one off again. Anything else stays, such as `"/users/<id>"` or `{"<id>":1,"name":"Ann"}`.
 
 | Ordinary data | Example | In the snapshot |
@@ -114,7 +112,7 @@ test "a paid order has a link and a user" {
 | An object whose only member is a number named `<id>` or `<time>` | `{"<id>":1}`, `{"<!time>":2}` | `{"<!id>":1}`, `{"<!!time>":2}` |
 | A string value that's exactly `<ignored>`, but only if `ignored` lists a name | `"<ignored>"`, `"<!ignored>"` | `"<!ignored>"`, `"<!!ignored>"` |
 
-**Failures** are a `JsonError`, which `restore` also gives for a damaged snapshot. A path is written like `log[0].at`, with each name cut to 100 bytes.
+**Failures** are a `JsonError`, which `restore` also gives for a damaged snapshot. A path is written like `log[0].at`.
 
 | Case | When |
 |-|-|
@@ -126,7 +124,16 @@ test "a paid order has a link and a user" {
 | `:listed_twice(name)` | A name is in more than one of the lists. |
 | `:too_deep`, `:too_large` | The document is nested over 100 levels deep, or it or its snapshot is 1 GiB or more, which std's parser doesn't read. |
 
-100,000 records take about a quarter of a second to scrub, which is 2 to 4 times as long as just reading, sorting and writing them.
+**Limits**
+- Members that still tie keep their given order. So if an object is keyed by UUIDs, some of its values differ only in identifiers, times and ignored values, and your service varies their order, then the snapshot can vary too.
+- All identifiers are numbered together, so user 7 and order 7 share a placeholder. The snapshot changes when two such counters meet.
+- The text around a UUID is ordinary data, even in a listed identifier. If it varies, as a counter or a signature does, so does the snapshot.
+- A call has one `time_unit`, so a document with both seconds and milliseconds isn't ranked rightly. A wrong unit is only caught beside a string time, and only if it puts a number outside the years 0000 to 9999, which seconds that are read as milliseconds don't.
+- Other stand-ins for an unset value, such as 0, `"undefined"` or a time in the year 1, are scrubbed as real ones are.
+- A URL that's encoded twice can hide a UUID, since the `F` of `%252F` touches it.
+- A failure's path can be ambiguous if a name is empty or has dots or brackets. It's also shortened: each name to 100 bytes, and the whole path past about 256.
+
+100,000 records take about a third of a second to scrub, which is 2 to 5 times as long as just reading, sorting and writing them.
 
 ## Writing a walk
 Identifiers have one order and times have another. Wherever this page says "the same order", it doesn't matter how the two kinds are interleaved.
@@ -165,7 +172,7 @@ With the package's own walks, none of those calls panics, unless a tree is so de
 For JSON text, just three parts are proved, and the rest of `scrub_json` and its table is only tested:
 - **Finding UUIDs.** The search finds every UUID that no ASCII letter or digit touches, apart from the two hex digits of a percent escape just before it, and nothing else. No two overlap. Replacing what it finds is only tested.
 - **Undoing an escape.** A single escape of any kind (see "Escapes") reads back as the original text, and never as a placeholder. Noticing every lookalike, and escaping a whole string or document, are only tested. So it's tested, and not proved, that your data can't pass for a placeholder in a snapshot.
-- **Reading a time.** Turning a string or a number into an instant never panics. Getting the right instant, and saying where a bad time is, are only tested.
+- **Reading a time.** Turning a string or a number into an instant never panics. Getting the right instant, refusing one that's out of range, and saying where a bad time is, are only tested.
 
 **Where the proofs stop.** They say nothing of other types of field or key, other shapes of value, a key function that fails, or running out of memory. Nor do they say that your walk keeps all of your data, or that its order is independent of the identifiers and times. Nothing checks those two.
 
@@ -177,4 +184,4 @@ For JSON text, just three parts are proved, and the rest of `scrub_json` and its
 - Printing a typed placeholder and writing it as JSON, and so that it can be told from ordinary text and objects there.
 - `listed` with your own keys or a NaN, and snapshot types that have a `where`.
 - The cost. On 100,000 events, each call has to stay within 8 times a bare sort and lookup of as many shuffled fields. A million events are also scrubbed and restored.
-- `scrub_json` and its table: which documents share a snapshot, the order of members, that an ignored value never changes a snapshot and hides nothing else, restoring, failures, and that no document causes a panic. Random documents are written as two runs of a service would write them, and compared. On 100,000 records or members, each call has to stay within 12 times the cost of reading, sorting and writing them.
+- `scrub_json` and its table: which documents share a snapshot, that a wrong reference or an unset identifier shows, the order of members, that an ignored value never changes a snapshot and hides nothing else, restoring, that an ignored value only goes back in its own place, failures, and that no document causes a panic. Random documents are written as two runs of a service would write them, and compared, and randomly edited snapshots are restored. On 100,000 records or members, each call has to stay within 12 times the cost of reading, sorting and writing them.

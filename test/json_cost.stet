@@ -8,7 +8,7 @@ import uuid
 
 const count = 100_000
 
-// A scrub takes 2 to 4 times as long as the bare work, and a restore about as long. The rest is
+// A scrub takes 2 to 5 times as long as the bare work, and a restore about as long. The rest is
 // room for noise.
 const max_ratio = 12
 
