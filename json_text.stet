@@ -10,10 +10,12 @@ pub data ScrubbedJson { snapshot: Text, table: JsonTable }
 pub type JsonTable { fields: Table<values.Spelling, values.Time>, ignored: snapshots.Ignored }
 
 // Returns the document's snapshot, as sorted and indented JSON text, and its table. It replaces the
-// strings and numbers in the members that `ids` and `times` name, and every UUID, though never the
-// text around one. A time is an RFC 3339 string, or a number of `time_unit` since 1970. The whole
-// value of a member that `ignored` names is shown as "<ignored>". An empty string and the all-zero
-// UUID aren't identifiers, so they stay.
+// strings and numbers in the members that `ids` and `times` name, and every UUID elsewhere. In a
+// listed identifier that contains a UUID, it replaces just the UUID. An empty string and the
+// all-zero UUID aren't identifiers, so they stay.
+//
+// A time is an RFC 3339 string, or a number of `time_unit` since 1970. The whole value of a member
+// that `ignored` names is shown as "<ignored>".
 pub fn scrub_json(
   text: Str,
   ids: [Text] = [],
