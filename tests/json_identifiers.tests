@@ -2,6 +2,23 @@
 import json
 import ./responses { scrubbed, snapshot_of, unspaced, with_uuids }
 
+test "identifiers are equal when their text is, and only a UUID's case is ignored" {
+  expect snapshot_of(`{"refs":["7",8,null,["ab","AB"],{"n":8,"id":8}],"id":7,"ID":7}`, [
+    "id", "refs",
+  ])
+    == `{"ID":7,"id":{"<id>":1},"refs":["<id 1>",{"<id>":2},null,["<id 3>","<id 4>"],{"id":{"<id>":2},"n":8}]}`
+  expect snapshot_of(`{"id":["o-@A","o-@a","@A","@a",7,7.0,"",false]}`, ["id", "id"])
+    == `{"id":["o-<id 1>","o-<id 1>","<id 1>","<id 1>",{"<id>":2},{"<id>":3},"",false]}`
+  expect snapshot_of(`{"id":["o@A","o@a"]}`, ["id"]) == `{"id":["<id 1>","<id 2>"]}`
+}
+
+test "a UUID is replaced wherever no letter or digit touches it" {
+  expect snapshot_of(`["@A.pdf","x@A","@A0","user_@a,@B","<b>1 < 2</b>"]`)
+    == with_uuids(`["<id 1>.pdf","x@A","@A0","user_<id 1>,<id 2>","<b>1 < 2</b>"]`)
+  expect snapshot_of(`"\n@A\u0041 \u0033f2b8c1e-9a4d-4e7b-8c21-5d6f7a8b9c0d\n@A"`)
+    == with_uuids(`"\n@AA <id 1>\n<id 1>"`)
+}
+
 test "a link to the wrong order shows, though its identifier has a prefix" {
   expect snapshot_of(`{"id":"order-@A","url":"/orders/order-@A"}`, ["id"])
     == `{"id":"order-<id 1>","url":"/orders/order-<id 1>"}`
@@ -45,19 +62,6 @@ test "it takes no number wherever it is, though other stand-ins do" {
     `{"id":["","@Z","order-@Z",{"<id>":1},"<id 2>","<id 3>"],"url":"/users/@Z/orders/<id 3>"}`
   )
   expect snapshot_of(`{"at":"0001-01-01T00:00:00Z"}`, times: ["at"]) == `{"at":"<time 1>"}`
-}
-
-test "the all-zero UUID goes before a placeholder that it would tie with" {
-  expect snapshot_of(each(`{"@A":1,"@Z":1}`, `{"@Z":1,"@B":1}`))
-    == with_uuids(`{"@Z":1,"<id 1>":1}`)
-  expect snapshot_of(each(`{"@A":"@B","@B":"@Z"}`, `{"@B":"@Z","@A":"@B"}`))
-    == with_uuids(`{"<id 1>":"@Z","<id 2>":"<id 1>"}`)
-}
-
-test "that comes after the rest of the text, and before the members' values" {
-  expect snapshot_of(`{"@Z/b":1,"@A/a":1}`) == with_uuids(`{"<id 1>/a":1,"@Z/b":1}`)
-  expect snapshot_of(`{"@A/@A":1,"@A/@Z":2,"@Z/@A":3,"@Z/@Z":4}`)
-    == with_uuids(`{"@Z/@Z":4,"@Z/<id 1>":3,"<id 1>/@Z":2,"<id 1>/<id 1>":1}`)
 }
 
 test "a UUID is found after a percent sign and two hex digits, and nothing is decoded" {

@@ -1,8 +1,6 @@
 // Checks which JSON documents share a snapshot. It writes one random document as two runs of a
 // service would, and works out from those runs alone whether they differ in a way that matters.
-import json { Sample }
 import random { Rng }
-import scrub { scrub_json }
 import time { Timestamp }
 import ./responses { scrubbed, zeros }
 
@@ -215,17 +213,4 @@ test "ignoring a member shows all that masking it by hand would" (seed: u64) {
   escaped =
     masked.snapshot().replace("<!ignored>", "<!!ignored>").replace("<ignored>", "<!ignored>")
   expect noisy.snapshot() == escaped.replace("MASK", "<ignored>")
-}
-
-test "any value can be ignored, and is restored" (sample: Sample) {
-  document = "\{\"debug\":{sample.tree().json()}}"
-  result = scrub_json(document, ["a"], [""], ignored: ["debug"])
-  expect result.snapshot == "\{\n  \"debug\": \"<ignored>\"\n}"
-  expect result.table.restore(result.snapshot) == document
-}
-
-test "any document is restored" (sample: Sample) {
-  document = sample.tree().json()
-  result = scrub_json(document, ["", "a"])
-  expect json.equals(result.table.restore(result.snapshot), document)
 }

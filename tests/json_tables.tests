@@ -1,5 +1,6 @@
-import json
-import scrub { WrongTable }
+// Checks what a JSON table restores, and which snapshots it refuses.
+import json { Sample }
+import scrub { WrongTable, scrub_json }
 import ./responses { scrubbed, with_uuids }
 
 const order = `{"url":"/o/@A","id":["@a",7,"7"],"at":[1e1,"1970-01-01t01:00:05+01:00"]}`
@@ -51,4 +52,10 @@ test "a damaged snapshot says where its fault is" {
 
 test "a member that's named like a placeholder can be listed" {
   _ = scrubbed(each(`{"<id>":7}`, `{"<id>":{"<id>":7}}`, `{"<time>":{"<!id>":7}}`), ["<id>"])
+}
+
+test "any document is restored" (sample: Sample) {
+  document = sample.tree().json()
+  result = scrub_json(document, ["", "a"])
+  expect json.equals(result.table.restore(result.snapshot), document)
 }

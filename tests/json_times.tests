@@ -1,6 +1,23 @@
-// Checks that a numeric time in the wrong unit is refused, if it would be ranked against a string.
+// Checks how the times in JSON text are ranked, and that a number in the wrong unit is refused if
+// it would be ranked against a string.
 import scrub { TimeUnit, scrub_json }
 import ./responses { snapshot_of }
+
+test "times rank by their exact instant" {
+  text =
+    `{"at":[1799229600,"2027-01-06T10:00:00Z",1799229600.000000001,"2027-01-06T04:59:59-05:00"]}`
+  expect snapshot_of(text, times: ["at"])
+    == `{"at":[{"<time>":2},"<time 2>",{"<time>":3},"<time 1>"]}`
+  expect snapshot_of(text.replace(".000000001", ".000001"), times: ["at"], time_unit: :milliseconds)
+    == `{"at":[{"<time>":1},"<time 4>",{"<time>":2},"<time 3>"]}`
+}
+
+test "a numeric time is read up to about 1.7e29 seconds either side of 1970" {
+  expect snapshot_of(`{"at":[1.7e29,-1.7e29]}`, times: ["at"])
+    == `{"at":[{"<time>":2},{"<time>":1}]}`
+  too_large = each("1.71e29", "-1.71e29", "1e308")
+  expect scrub_json("\{\"at\":{too_large}}", times: ["at"]) fails :unreadable_time("at")
+}
 
 // Returns the snapshot, or else the failure's message.
 fn answer_for(text: Str, unit: TimeUnit = :seconds) -> Text {

@@ -1,11 +1,64 @@
-// Checks that restoring puts an ignored value in its own place or nowhere.
-import json
+// Checks that restoring gives an ignored value back as it was, in its own place or nowhere.
+import json { Sample }
 import random { Rng }
-import scrub { WrongTable }
-import ./responses { scrubbed, with_uuids }
+import scrub { WrongTable, scrub_json }
+import ./responses { scrubbed, unspaced, with_uuids }
 
 fn restored(document: Str, snapshot: Str) -> Text {
   scrubbed(document, ignored: ["ms", "token"]).table.restore(snapshot)
+}
+
+test "nothing inside an ignored value is a fault, and it's all restored" {
+  text =
+    with_uuids(`{"at":"2027-01-06T10:00:00Z","debug":{"at":"just now","n":1,"n":2,"span":"@B"}}`)
+  result = scrub_json(text, times: ["at"], ignored: ["debug"])
+  expect unspaced(result.snapshot) == `{"at":"<time 1>","debug":"<ignored>"}`
+  expect result.table.identifiers().is_empty()
+  expect result.table.restore(result.snapshot) == text
+}
+
+test "odd JSON inside an ignored value comes back as it was" {
+  value = with_uuids(
+    each(
+      `{"@A":1,"@a":2}`,
+      `{"at":[1e308,1e-10,1E+99999999999999999999,-0.0]}`,
+      `{"\ud83d":"\udc00","\ud83d":"\\ud83d\n"}`,
+      "\"\u{d7ff}\u{e001}\"",
+      `["<id 1>","<!id 1>",{"<id>":1},"<!ignored>"]`,
+    )
+  )
+  text = "\{\"debug\":{value}}"
+  result = scrub_json(text, times: ["at"], ignored: ["debug"])
+  expect unspaced(result.snapshot) == `{"debug":"<ignored>"}`
+  expect result.table.restore(result.snapshot) == text
+}
+
+test "any value can be ignored, and is restored" (sample: Sample) {
+  document = "\{\"debug\":{sample.tree().json()}}"
+  result = scrub_json(document, ["a"], [""], ignored: ["debug"])
+  expect result.snapshot == "\{\n  \"debug\": \"<ignored>\"\n}"
+  expect result.table.restore(result.snapshot) == document
+}
+
+const timings = `{"n":1,"ms":[ 1.50, "\u0041" ],"a":{"ms":null}}`
+const timings_snapshot = `{"a":{"ms":"<ignored>"},"ms":"<ignored>","n":1}`
+
+test "each ignored value goes back in its own place, without its spacing" {
+  snapshot = each(
+    timings_snapshot,
+    json.pretty(timings_snapshot, "\t"),
+    timings_snapshot.replace("<", `\u003c`),
+  )
+  expect restored(timings, snapshot) == `{"a":{"ms":null},"ms":[1.50,"A"],"n":1}`
+}
+
+test "a snapshot with more or fewer ignored values is refused" {
+  (right, wrong) = each(
+    (`"n":1`, `"n":"<ignored>"`),
+    (`{"ms":"<ignored>"}`, "\{}"),
+    (`{"ms":"<ignored>"}`, `{"ms":"<!ignored>"}`),
+  )
+  expect restored(timings, timings_snapshot.replace(right, wrong)) fails WrongTable {}
 }
 
 test "a snapshot whose ignored values have moved is refused" {
