@@ -67,7 +67,7 @@ test "leap seconds and the ends of the calendar keep their order" {
   for at in 1..texts.size { expect from_text(texts[at - 1]) < from_text(texts[at]) }
 }
 
-test "anything else is refused" {
+test "a string that isn't an RFC 3339 date and time is refused" {
   text = each(
     "",
     "1799229600",

@@ -26,7 +26,7 @@ test "an ordinary string never passes for an ignored value" {
     == `{"<ignored>":["<!ignored>","<!!ignored>","was <ignored>"],"id":"<id 1>","ms":"<ignored>"}`
 }
 
-test "a call that ignores nothing leaves such strings as they are" {
+test "a call that ignores nothing doesn't escape the string <ignored>" {
   text = `{"ms":"<ignored>","note":"<!ignored>"}`
   expect snapshot_of(text) == text
 }

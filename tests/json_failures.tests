@@ -2,7 +2,7 @@
 import scrub { scrub_json }
 import ./responses { scrubbed, with_uuids }
 
-test "a fault says where it is" {
+test "a scrub's failure says where in the document its fault is" {
   expect scrub_json(`{"log":[{"at":"2027-02-30T00:00:00Z"}]}`, times: [
     "at",
   ]) fails :unreadable_time("log[0].at")

@@ -56,7 +56,7 @@ test "an identifier that was never set shows" {
     == `{"id":"<id 1>","user":"@B"}`.replace("@B", unset)
 }
 
-test "it takes no number wherever it is, though other stand-ins do" {
+test "an unset identifier takes no number wherever it is, though other stand-ins do" {
   text = `{"id":["","@Z","order-@Z",0,"undefined","@A"],"url":"/users/@Z/orders/@A"}`
   expect snapshot_of(text, ["id"]) == with_uuids(
     `{"id":["","@Z","order-@Z",{"<id>":1},"<id 2>","<id 3>"],"url":"/users/@Z/orders/<id 3>"}`

@@ -14,7 +14,7 @@ test "an ignored member keeps its name, whatever kind of value it has" {
     """
 }
 
-test "names match exactly, at any depth, and may be repeated or absent" {
+test "names to ignore match exactly, at any depth, and may be repeated or absent" {
   text = `{"steps":[{"ms":3,"n":1},{"n":2},{"MS":4,"ms":{"ms":5}}],"unit":"ms"}`
   expect snapshot_of(text, ignored: ["ms", "absent", "ms"])
     == `{"steps":[{"ms":"<ignored>","n":1},{"n":2},{"MS":4,"ms":"<ignored>"}],"unit":"ms"}`

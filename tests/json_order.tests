@@ -17,7 +17,7 @@ test "the all-zero UUID goes before a placeholder that it would tie with" {
     == with_uuids(`{"<id 1>":"@Z","<id 2>":"<id 1>"}`)
 }
 
-test "that comes after the rest of the text, and before the members' values" {
+test "members sort by their names' text, then by which UUIDs are all zeros, then by value" {
   expect snapshot_of(`{"@Z/b":1,"@A/a":1}`) == with_uuids(`{"<id 1>/a":1,"@Z/b":1}`)
   expect snapshot_of(`{"@A/@A":1,"@A/@Z":2,"@Z/@A":3,"@Z/@Z":4}`)
     == with_uuids(`{"@Z/@Z":4,"@Z/<id 1>":3,"<id 1>/@Z":2,"<id 1>/<id 1>":1}`)

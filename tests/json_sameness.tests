@@ -193,18 +193,22 @@ test "renaming, respelling and reordering members never change a snapshot" (seed
   expect_sameness(seed, [2, 0, 1], [1, 0, 2], [0, 1, 2])
 }
 
-test "merged identifiers always do" (seed: u64, uuids: [Pick; 3], numbers: [Pick; 3]) {
+test "merging two identifiers changes a snapshot" (
+  seed: u64,
+  uuids: [Pick; 3],
+  numbers: [Pick; 3],
+) {
   expect_sameness(seed, uuids, numbers, [0, 1, 2])
 }
 
-test "so does an identifier that's left unset" (seed: u64, unset: Pick) {
+test "leaving an identifier unset changes a snapshot" (seed: u64, unset: Pick) {
   var first = first_run(seed, :off)
   var second = Run { ..first, unset, noise: random.new(2), shuffles: true }
   is_shared = first.snapshot() == second.snapshot()
   expect is_shared == not second.has_forgotten
 }
 
-test "a retiming does unless it keeps order and ties" (seed: u64, times: [Pick; 3]) {
+test "a retiming changes a snapshot unless it keeps order and ties" (seed: u64, times: [Pick; 3]) {
   expect_sameness(seed, [0, 1, 2], [0, 1, 2], times)
 }
 

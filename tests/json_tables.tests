@@ -24,7 +24,7 @@ test "a snapshot whose ordinary data was edited is restored with those edits" {
   expect restored(snapshot.replace("/o/", "<!id 9>/")).ends_with(with_uuids(`"<id 9>/@A"}`))
 }
 
-test "the wrong placeholders are refused" {
+test "a JSON table refuses a snapshot with the wrong placeholders" {
   (right, wrong) = each(
     ("/o/<id 1>", "/o/<id 2>"),
     ("/o/<id 1>", "/o/"),

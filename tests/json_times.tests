@@ -35,14 +35,14 @@ test "milliseconds that are read as seconds are refused beside a string" {
   expect answer_for(text, :milliseconds) == `{"created":"<time 2>","paid":{"<time>":1}}`
 }
 
-test "beside a string, a number has to be in the years 0000 to 9999" {
+test "beside a string time, a numeric one has to be in the years 0000 to 9999" {
   text = `{"at":["2027-01-06T10:00:00Z",253402300799.999999999,-62167219200]}`
   expect answer_for(text) == `{"at":["<time 2>",{"<time>":3},{"<time>":1}]}`
   expect answer_for(text.replace("253402300799.999999999", "253402300800")) == refusal_at("at[1]")
   expect answer_for(text.replace("-62167219200", "-62167219200.5")) == refusal_at("at[2]")
 }
 
-test "a string that's unlisted or ignored puts no limit on the numbers" {
+test "a string time that's unlisted or ignored puts no limit on numeric times" {
   text = `{"created":1799229600000000001,"paid":1799229600000000000,"due":"2027-02-01T00:00:00Z"}`
   expect answer_for(text, each(TimeUnit.all))
     == `{"created":{"<time>":2},"due":"2027-02-01T00:00:00Z","paid":{"<time>":1}}`
@@ -73,7 +73,7 @@ table Spelled | json: Str {
 type Written = number(Numeral) | string(Spelled)
 type Holder = at | unlisted | debug
 
-test "the first number that's out of range is refused, wherever the string is" (
+test "the first numeric time that's out of range is refused, wherever the string time is" (
   fields: List<(Holder, Written)>,
   unit: TimeUnit,
 ) {

@@ -26,7 +26,7 @@ test "a key's own failure reaches the caller" {
 
 data Unfinished {}
 
-test "so does a walk's, when scrubbing and when restoring" {
+test "a walk's own failure reaches the caller, when scrubbing and when restoring" {
   expect Scrubber<Text, Int>.scrub("", (name, edit visit) => {
     if name.is_empty() { fail Unfinished {} }
     visit.id(name)
@@ -41,7 +41,7 @@ test "so does a walk's, when scrubbing and when restoring" {
 // Neither type could be scrubbed without a key, since a Map isn't a Key and a Tick isn't Ordered.
 data Tick { round: Int, step: Int }
 
-test "the fields needn't be comparable themselves" {
+test "fields that have keys needn't be comparable themselves" {
   events: List<Event<Map<Text, Int>, Tick>> = [
     :started(Map.of_pairs([("shard", 1), ("row", 2)]), Tick { round: 2, step: 0 }),
     :started(Map.of_pairs([("row", 2), ("shard", 1)]), Tick { round: 1, step: 9 }),

@@ -12,6 +12,11 @@ fn show_accounts(snapshot: Snapshot, edit visit: scrub.Restorer<Text, Int>) -> B
   Map.of_pairs(snapshot.map((account, cents) => (visit.id(account), cents)))
 }
 
+test "identifiers can be a Map's keys" {
+  snapshot = Scrubber.scrub(Map<Text, Int>.of_pairs([("z", 5), ("a", 7)]), hide_accounts).snapshot
+  expect snapshot == Map.of_pairs([(id(1), 5), (id(2), 7)])
+}
+
 test "an equal Map is restored only if its placeholders are in the same order" {
   balances: Balances = Map.of_pairs([("x", 1), ("y", 2)])
   scrubbed = Scrubber.scrub(balances, hide_accounts)

@@ -126,7 +126,7 @@ test "any tree's snapshot, table and restored value match the model" (job: Spell
 }
 
 // Generated trees are small, and a sort may only keep ties in order on a short list.
-test "so do those of a deep tree with hundreds of fields" (seed: u32) {
+test "a deep tree with hundreds of fields matches the model" (seed: u32) {
   var rng = random.new(seed)
   var job: Spelled = Job { name: 0, started: 0 }
   for _ in 0..100 {

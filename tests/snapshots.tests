@@ -68,40 +68,3 @@ test "infinite times are ranked, and the two zeros tie but keep their signs" {
   expect restored[1] is :woke(negative) and negative.bits() == (-0.0).bits()
   expect restored[3] is :woke(positive) and positive.bits() == 0
 }
-
-// These walks aren't generic, so they suit values that aren't either.
-
-fn walk_balances(
-  balances: Map<Text, Int>,
-  edit visit: Scrubber<Text, Int>,
-) -> Map<IdPlaceholder, Int> {
-  Map.of_pairs(balances.map((account, cents) => (visit.id(account), cents)))
-}
-
-test "identifiers can be a Map's keys" {
-  snapshot = Scrubber.scrub(Map<Text, Int>.of_pairs([("z", 5), ("a", 7)]), walk_balances).snapshot
-  expect snapshot == Map.of_pairs([(id(1), 5), (id(2), 7)])
-}
-
-data Job { owner: Text, queued_at: Int }
-
-fn walk_first_job_of_each_owner(
-  jobs: List<Job>,
-  edit visit: Scrubber<Text, Int>,
-) -> List<TimePlaceholder> {
-  var owners = Set<IdPlaceholder>(), times = List<TimePlaceholder>()
-  for job in jobs {
-    owner = visit.id(job.owner)
-    if not owners.has(owner) { times.push(visit.time(job.queued_at)) }
-    owners.add(owner)
-  }
-
-  times
-}
-
-test "a walk that chooses its fields by their placeholders is refused" {
-  jobs: List<Job> = [Job { owner: "a", queued_at: 2 }, Job { owner: "a", queued_at: 1 }]
-  expect Scrubber.scrub(jobs, walk_first_job_of_each_owner) fails :unsteady_walk
-  expect "{scrub.ScrubError.unsteady_walk}"
-    == "the walk didn't visit the fields that were listed, by you or by its first run"
-}

@@ -1,6 +1,6 @@
 // A walk runs twice, and numbers are handed out by position. So a walk that strays on its second
 // run would get numbers that belong to other fields, and has to be refused.
-import scrub { IdPlaceholder, Scrubber, TimePlaceholder, id, time }
+import scrub { Fields, IdPlaceholder, Scrubber, TimePlaceholder, id, time }
 
 data Task { name: Text, due: Int }
 
@@ -23,8 +23,30 @@ test "a walk that sorts its identifiers by time placeholders is refused" {
   expect Scrubber.scrub(tasks, walk_names_by_due_time) fails :unsteady_walk
 }
 
-data Fields { ids: List<Text> = [], times: List<Int> = [] }
-data Runs { first: Fields, second: Fields }
+data Job { owner: Text, queued_at: Int }
+
+fn walk_first_job_of_each_owner(
+  jobs: List<Job>,
+  edit visit: Scrubber<Text, Int>,
+) -> List<TimePlaceholder> {
+  var owners = Set<IdPlaceholder>(), times = List<TimePlaceholder>()
+  for job in jobs {
+    owner = visit.id(job.owner)
+    if not owners.has(owner) { times.push(visit.time(job.queued_at)) }
+    owners.add(owner)
+  }
+
+  times
+}
+
+test "a walk that chooses its fields by their placeholders is refused" {
+  jobs: List<Job> = [Job { owner: "a", queued_at: 2 }, Job { owner: "a", queued_at: 1 }]
+  expect Scrubber.scrub(jobs, walk_first_job_of_each_owner) fails :unsteady_walk
+  expect "{scrub.ScrubError.unsteady_walk}"
+    == "the walk didn't visit the fields that were listed, by you or by its first run"
+}
+
+data Runs { first: Fields<Text, Int>, second: Fields<Text, Int> }
 
 // Visits whatever it's told to on each run. It tells them apart by visiting one identifier twice,
 // since only the second run gives those the same placeholder.
@@ -83,8 +105,8 @@ test "a second run with other, reordered, more or fewer times is refused" {
 }
 
 test "the runs are compared by the user's keys, and the table keeps the second run's spellings" {
-  first = Fields { ids: ["a", "b"], times: [2000, 1000] }
-  respelled = Fields { ids: ["A", "B"], times: [2999, 1999] }
+  first = Fields<Text, Int> { ids: ["a", "b"], times: [2000, 1000] }
+  respelled = Fields<Text, Int> { ids: ["A", "B"], times: [2999, 1999] }
   scrubbed = scrub_loosely(Runs { first, second: respelled })
   expect scrubbed.snapshot == ([id(2), id(3)], [time(2), time(1)])
   expect scrubbed.table.identifiers().values() == ["probe", "A", "B"]

@@ -1,5 +1,6 @@
-// A type's `where` may relate its identifiers or its times. Placeholders keep repeats and order, so
-// the snapshot of a valid value is valid too. A first run's don't, so these tests list the fields.
+// Checks `listed`, where the user lists the fields. A type's `where` may relate its identifiers or
+// its times. The final placeholders keep repeats and order, so they meet it, but a first run's
+// don't.
 import scrub { Fields, IdPlaceholder, Restorer, Scrubber, TimePlaceholder, id, time }
 
 // A feed is newest first.
@@ -43,7 +44,7 @@ test "a value whose type has a rule about its identifiers is scrubbed and restor
   expect scrubbed.table.restore(scrubbed.snapshot, show_order) == order
 }
 
-test "a list that isn't what the walk visits is refused" {
+test "listed fields that aren't what the walk visits are refused" {
   listed: Fields<Text, Int> = each(
     Fields {},
     Fields { ids: ["a", "b"] },
