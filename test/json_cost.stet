@@ -5,24 +5,14 @@ import json
 import random { Rng }
 import scrub { scrub_json }
 import uuid
+import ./timing { fastest_of }
 
 const count = 100_000
+const runs = 3
 
 // A scrub takes 2 to 5 times as long as the bare work, and a restore about as long. The rest is
 // room for noise.
 const max_ratio = 12
-
-// Other programs can only slow a run down, so the fastest is nearest to the real cost.
-fn fastest_of_three<E>(work: fn() -> Int fails E) -> Duration fails E {
-  var fastest = 24h
-  for _ in 0..3 {
-    start = Clock.monotonic()
-    if work() == 0 { panic("the work had no result") }
-    fastest = min(fastest, Clock.monotonic() - start)
-  }
-
-  fastest
-}
 
 fn read_sort_and_write(text: Str) -> Text {
   var tree = json.parse(text).tree()
@@ -41,13 +31,13 @@ fn check(shape: Str, text: Str, ids: Int, times: Int, ignored: [Text] = []) {
     panic("{shape}: it wasn't restored")
   }
 
-  bare = fastest_of_three(() => read_sort_and_write(text).size)
+  bare = fastest_of(runs, () => read_sort_and_write(text).size)
   costs = [
     (
       "scrub",
-      fastest_of_three(() => scrub_json(text, ["id"], ["at"], ignored: ignored).snapshot.size),
+      fastest_of(runs, () => scrub_json(text, ["id"], ["at"], ignored: ignored).snapshot.size),
     ),
-    ("restore", fastest_of_three(() => table.restore(scrubbed.snapshot).size)),
+    ("restore", fastest_of(runs, () => table.restore(scrubbed.snapshot).size)),
   ]
 
   for (call, cost) in costs {

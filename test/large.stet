@@ -1,16 +1,8 @@
 // Scrubs and restores a million events, with times out of order and half a million identifiers.
 // Anything quadratic would take hours.
 import random
-import scrub { Scrubber, Visitor }
-
-data Event<Id: Owned, Time: Owned> { task: Id, at: Time }
-
-fn walk<V: Visitor>(
-  events: List<Event<V.Id, V.Time>>,
-  edit visit: V,
-) -> List<Event<V.NewId, V.NewTime>> {
-  events.map(event => Event { task: visit.id(event.task), at: visit.time(event.at) })
-}
+import scrub { Scrubber }
+import ./events { Event, walk }
 
 const count = 1_000_000
 const different = count / 2
