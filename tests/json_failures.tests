@@ -20,6 +20,23 @@ test "a scrub's failure says where in the document its fault is" {
   expect scrub_json("\{}", ids: ["id", "at"], times: ["at"]) fails :listed_twice("at")
 }
 
+test "a name in two lists is reported before bad syntax, and that before a bad time" {
+  expect scrub_json(`{"at":"now",}`, ids: ["at"], times: ["at"]) fails :listed_twice("at")
+  expect scrub_json(`{"at":"now",}`, times: ["at"]) fails :not_json(1, 13)
+}
+
+test "the fault that's reported is the first in the document's order, and not the snapshot's" {
+  text = `{"z":{"at":"now"},"a":{"n":1,"n":2}}`
+  expect scrub_json(text, times: ["at"]) fails :unreadable_time("z.at")
+}
+
+test "a time that's out of range is reported after any other fault" {
+  repeated = `{"at":[1799229600000,"2027-01-06T10:00:00Z"],"n":1,"n":2}`
+  expect scrub_json(repeated, times: ["at"]) fails :repeated_name("n")
+  unreadable = `{"at":[1799229600000,"2027-01-06T10:00:00Z",1e308]}`
+  expect scrub_json(unreadable, times: ["at"]) fails :unreadable_time("at[2]")
+}
+
 fn message_for(text: Str) -> Text {
   _ = scrub_json(text, times: ["at"]) catch e { return "{e}" }
   "no failure"
@@ -30,6 +47,16 @@ test message_for {
   `{"m":{"n":1,"n":2}}`    => "the member name at m.n is repeated"
   `{"log":[{"at":"now"}]}` => "the time at log[0].at can't be read"
   `{"at":1e-10}`           => "the time at at is finer than a nanosecond"
+}
+
+test "the message for names that differ only in a UUID's case gives the second one" {
+  expect message_for(with_uuids(`{"m":{"@A":1,"@a":2}}`))
+    == with_uuids("the member name at m.@a differs from an earlier one only in a UUID's case")
+}
+
+test "the message for a document that's too deep gives the limit" {
+  expect message_for("[".repeat(101) + "]".repeat(101))
+    == "the document is nested more than 100 levels deep"
 }
 
 test "100 levels are scrubbed and indented, and more are refused" {

@@ -61,6 +61,19 @@ test "a snapshot with more or fewer ignored values is refused" {
   expect restored(timings, timings_snapshot.replace(right, wrong)) fails WrongTable {}
 }
 
+test "the string <ignored> is a placeholder only to the table of a call that ignores a name" {
+  snapshot = `{"n":"<ignored>"}`
+  expect scrubbed(`{"n":1}`).table.restore(snapshot) == snapshot
+  expect scrubbed(`{"n":1}`, ignored: ["ms"]).table.restore(snapshot) fails WrongTable {}
+}
+
+test "a stray ignored value is reported before a later fault, and a missing one after it" {
+  document = `{"a":{"ms":1},"b":{"ms":2}}`
+  expect restored(document, `{"a":"<ignored>","n":1,"n":2}`) fails WrongTable {}
+  missing = `{"a":{},"b":{"ms":"<ignored>"},"n":1,"n":2}`
+  expect restored(document, missing) fails :repeated_name("n")
+}
+
 test "a snapshot whose ignored values have moved is refused" {
   (document, snapshot) = each(
     (
@@ -73,7 +86,7 @@ test "a snapshot whose ignored values have moved is refused" {
   expect restored(document, snapshot) fails WrongTable {}
 }
 
-test "ordinary data can still be edited and moved" {
+test "ordinary data beside an ignored value can be edited and moved" {
   expect restored(`{"ms":17,"n":1}`, `{"n":2,"ms":"<ignored>"}`) == `{"n":2,"ms":17}`
 }
 

@@ -1,7 +1,7 @@
 // Checks what a JSON table restores, and which snapshots it refuses.
 import json { Sample }
 import scrub { WrongTable, scrub_json }
-import ./responses { scrubbed, with_uuids }
+import ./responses { scrubbed, unspaced, with_uuids }
 
 const order = `{"url":"/o/@A","id":["@a",7,"7"],"at":[1e1,"1970-01-01t01:00:05+01:00"]}`
 
@@ -58,4 +58,20 @@ test "any document is restored" (sample: Sample) {
   document = sample.tree().json()
   result = scrub_json(document, ["", "a"])
   expect json.equals(result.table.restore(result.snapshot), document)
+}
+
+test "one leading byte-order mark is skipped, and isn't restored" {
+  mark = "\u{feff}"
+  document = with_uuids(`{"id":"@A"}`)
+  result = scrub_json(mark + document)
+  expect unspaced(result.snapshot) == `{"id":"<id 1>"}`
+  expect result.table.restore(each("", mark) + result.snapshot) == document
+  expect scrub_json(mark + mark + document) fails :not_json(_, _)
+}
+
+test "a snapshot is refused if restoring it would repeat a name" {
+  table = scrubbed(`{"@A":1,"n":2}`).table
+  expect table.restore(with_uuids(`{"<id 1>":1,"@A":2}`)) fails :repeated_name(
+    "3f2b8c1e-9a4d-4e7b-8c21-5d6f7a8b9c0d"
+  )
 }

@@ -1,7 +1,7 @@
 // Checks how the times in JSON text are ranked, and that a number in the wrong unit is refused if
 // it would be ranked against a string.
 import scrub { TimeUnit, scrub_json }
-import ./responses { snapshot_of }
+import ./responses { scrubbed, snapshot_of, unspaced, with_uuids }
 
 test "times rank by their exact instant" {
   text =
@@ -10,6 +10,24 @@ test "times rank by their exact instant" {
     == `{"at":[{"<time>":2},"<time 2>",{"<time>":3},"<time 1>"]}`
   expect snapshot_of(text.replace(".000000001", ".000001"), times: ["at"], time_unit: :milliseconds)
     == `{"at":[{"<time>":1},"<time 4>",{"<time>":2},"<time 3>"]}`
+}
+
+test "a leap second ranks between the seconds on either side of it" {
+  text = `{"at":["2017-01-01T00:00:00Z","2016-12-31T23:59:60Z",1483228799.999999999,1483228800]}`
+  result = scrubbed(text, times: ["at"])
+  expect unspaced(result.snapshot) == `{"at":["<time 3>","<time 2>",{"<time>":1},{"<time>":3}]}`
+  expect result.table.timestamps().values()
+    == ["1483228799.999999999", "2016-12-31T23:59:60Z", "2017-01-01T00:00:00Z"]
+}
+
+test "an object in a member that's listed as a time is searched as usual" {
+  text = `{"at":{"by":"@A","at":[null,true,5],"day":"2027-01-06T10:00:00Z","n":5}}`
+  expect snapshot_of(text, times: ["at"])
+    == `{"at":{"at":[null,true,{"<time>":1}],"by":"<id 1>","day":"2027-01-06T10:00:00Z","n":5}}`
+}
+
+test "a listed time that's the all-zero UUID can't be read" {
+  expect scrub_json(with_uuids(`{"at":"@Z"}`), times: ["at"]) fails :unreadable_time("at")
 }
 
 test "a numeric time is read up to about 1.7e29 seconds either side of 1970" {
