@@ -60,51 +60,51 @@ pub fn fill_in<E>(text: Str, original: fn(Kind, Str) -> Text fails E) -> Text fa
   filled
 }
 
-// These are about an object whose only member is a number, as in {"<id>":1}.
+// A number's placeholder is an object with one member, as in {"<id>":1}. This is the member's name.
+pub fn Kind.member_name(self) -> Text { "<{@name}>" }
 
-// Returns the kind of placeholder that the object is, if its member has this name.
+// Undoes `member_name`.
 pub fn kind_named(name: Str) -> Kind? {
   Kind.from_name(try (try name.strip_prefix("<")).strip_suffix(">"))
 }
 
-fn is_lookalike_name(name: Str) -> Bool {
-  name.strip_prefix("<") is some(tail) and tail.trim_start_chars("!") is "id>" | "time>"
+// The texts that can pass for a placeholder as a whole: the name of an object's only member, if
+// that's a number, and a string value.
+pub type Whole = lone_name | string
+
+fn Whole.is_lookalike(self, text: Str) -> Bool {
+  tail = text.strip_prefix("<") else return false
+  match self {
+    :lone_name => tail.trim_start_chars("!") is "id>" | "time>"
+    :string => tail.trim_start_chars("!") == "ignored>"
+  }
 }
 
-// Turns "<id>" into "<!id>", that into "<!!id>" and so on.
-pub fn escape_name(name: Str) -> Text {
-  if is_lookalike_name(name) { "<!" + name[1..] } else { name }
+// Turns a lookalike such as "<id>" into "<!id>", that into "<!!id>" and so on.
+pub fn escape_whole(whole: Whole, take text: Text) -> Text {
+  if whole.is_lookalike(text) { "<!" + text[1..] } else { text }
 }
 
-pub fn unescape_name(name: Str) -> Text {
-  if is_lookalike_name(name) and name.strip_prefix("<!") is some(tail) { "<" + tail } else { name }
+// Undoes `escape_whole`, or returns none if the text has no such escape.
+pub fn unescape_whole(whole: Whole, text: Str) -> Text? {
+  if not whole.is_lookalike(text) { return none }
+  "<" + (try text.strip_prefix("<!"))
 }
 
 // No ordinary object passes for a placeholder, or for another ordinary object.
 pub proof fn escaped_name_reads_back(name: Str) {
-  claim kind_named(escape_name(name)) is none
-  claim unescape_name(escape_name(name)) == name
-}
+  escaped = escape_whole(:lone_name, name)
 
-// These are about a whole string, which is how an ignored value is shown.
-
-pub const ignored = "<ignored>"
-
-fn is_like_ignored(text: Str) -> Bool {
-  text.strip_prefix("<") is some(tail) and tail.trim_start_chars("!") == "ignored>"
-}
-
-// Turns "<ignored>" into "<!ignored>", that into "<!!ignored>" and so on.
-pub fn escape_ignored(text: Str) -> Text {
-  if is_like_ignored(text) { "<!" + text[1..] } else { text }
-}
-
-pub fn unescape_ignored(text: Str) -> Text {
-  if is_like_ignored(text) and text.strip_prefix("<!") is some(tail) { "<" + tail } else { text }
+  claim kind_named(escaped) is none
+  claim (unescape_whole(:lone_name, escaped) else escaped) == name
 }
 
 // No ordinary string passes for an ignored value, or for another ordinary string.
 pub proof fn escaped_string_reads_back(text: Str) {
-  claim escape_ignored(text) != "<ignored>"
-  claim unescape_ignored(escape_ignored(text)) == text
+  escaped = escape_whole(:string, text)
+
+  claim escaped != "<ignored>"
+  claim (unescape_whole(:string, escaped) else escaped) == text
 }
+
+pub const ignored = "<ignored>"

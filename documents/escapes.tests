@@ -34,31 +34,33 @@ test "escaped text reads back, and so does a placeholder anywhere in it" {
   }
 }
 
-test escape_name {
-  "<id>"    => "<!id>"
-  "<!time>" => "<!!time>"
-  "<id> "   => "<id> "
-  "id"      => "id"
+test escape_whole {
+  :lone_name, "<id>"       => "<!id>"
+  :lone_name, "<!time>"    => "<!!time>"
+  :lone_name, "<id> "      => "<id> "
+  :lone_name, "id"         => "id"
+  :lone_name, "<ignored>"  => "<ignored>"
+  :string, "<ignored>"     => "<!ignored>"
+  :string, "<!ignored>"    => "<!!ignored>"
+  :string, "was <ignored>" => "was <ignored>"
+  :string, "<ignored>."    => "<ignored>."
+  :string, "<Ignored>"     => "<Ignored>"
+  :string, "<id>"          => "<id>"
+}
+
+test unescape_whole {
+  :string, "<!ignored>"  => "<ignored>"
+  :string, "<!!ignored>" => "<!ignored>"
+  :string, "<!ignored>." => none
 }
 
 expect kind_named("<id>") == :id and kind_named("<time>") == :time
+expect Kind.all.all(kind => kind_named(kind.member_name()) == kind)
 
 test "an escaped name reads back, and isn't a placeholder's" {
   for name in small_texts() {
-    expect unescape_name(escape_name(name)) == name and kind_named(escape_name(name)) is none
+    escaped = escape_whole(:lone_name, name)
+    expect (unescape_whole(:lone_name, escaped) else escaped) == name
+      and kind_named(escaped) is none
   }
-}
-
-test escape_ignored {
-  "<ignored>"     => "<!ignored>"
-  "<!ignored>"    => "<!!ignored>"
-  "was <ignored>" => "was <ignored>"
-  "<ignored>."    => "<ignored>."
-  "<Ignored>"     => "<Ignored>"
-}
-
-test unescape_ignored {
-  "<!ignored>"  => "<ignored>"
-  "<!!ignored>" => "<!ignored>"
-  "<!ignored>." => "<!ignored>."
 }

@@ -32,7 +32,8 @@ fn write_value(
     :null | :bool(_) | :number(_) => out.add_json(node)
     :text(text) if not pending.has_names => out.add_text(restore_text(text, edit visit))
     :text(text) if text == escapes.ignored => add_literal(pending.take_from(place), edit out)
-    :text(text) => out.add_text(restore_text(escapes.unescape_ignored(text), edit visit))
+    :text(text) =>
+      out.add_text(restore_text(escapes.unescape_whole(:string, text) else text, edit visit))
     :list(items) => {
       var branches = place.by_position()
       out.open_list()
@@ -64,10 +65,13 @@ fn write_object(
   var names = Set<Text>(), branches = place.by_name()
   out.open_object()
   for member in members {
-    name = restore_text(
-      if digits is not none { escapes.unescape_name(member.name) } else { member.name },
-      edit visit,
-    )
+    name = if digits is not none
+        and escapes.unescape_whole(:lone_name, member.name) is some(plain) {
+      plain
+    } else {
+      restore_text(member.name, edit visit)
+    }
+
     if names.has(name) { fail JsonError.repeated_name(path_to(member.value)) }
     out.add_name(name)
     names.add(name)

@@ -34,15 +34,18 @@ fn write_value(
     :keyword(literal) | :number(literal) => out.add_literal(literal)
     :text(passage) => {
       text = scrub_text(passage.text, edit visit)
-      out.add_string(if ignored.has_names { escapes.escape_ignored(text) } else { text })
+      out.add_string(if ignored.has_names { escapes.escape_whole(:string, text) } else { text })
     }
     :ignored(original) => {
       ignored.count += 1
       out.add_string(escapes.ignored)
       return :value(original)
     }
-    :id(spelling) => write_placeholder(:id, visit.id(spelling).number, spelling, edit out)
-    :time(time) => write_placeholder(:time, visit.time(time).number, time.spelling, edit out)
+    :id(spelling) if spelling.is_number => write_as_object(:id, visit.id(spelling).number, edit out)
+    :id(spelling) => out.add_string(visit.id(spelling).text())
+    :time(time) if time.spelling.is_number =>
+      write_as_object(:time, visit.time(time).number, edit out)
+    :time(time) => out.add_string(visit.time(time).text())
     :list(items) => {
       var branches = List<Branch<Int>>()
       out.open("[")
@@ -61,7 +64,7 @@ fn write_value(
       for member in members {
         name = scrub_text(member.name.text, edit visit)
         is_lone_number = members.size == 1 and member.value is :number(_)
-        out.start_member(if is_lone_number { escapes.escape_name(name) } else { name })
+        out.start_member(if is_lone_number { escapes.escape_whole(:lone_name, name) } else { name })
         place = write_value(member.value, edit visit, edit ignored, edit out)
         if place is not :empty { branches.push(Branch { step: name, place }) }
       }
@@ -80,10 +83,10 @@ fn scrub_text(text: Str, edit visit: Scrubber<Spelling, Time>) -> Text {
   })
 }
 
-fn write_placeholder(kind: Kind, number: Int, original: Spelling, edit out: Layout) {
-  if not original.is_number { return out.add_string("<{kind.name} {number}>") }
+// A number's placeholder is an object, so that it can be told from a string's.
+fn write_as_object(kind: Kind, number: Int, edit out: Layout) {
   out.open("\{")
-  out.start_member("<{kind.name}>")
+  out.start_member(kind.member_name())
   out.add_literal("{number}")
   out.close("}")
 }
