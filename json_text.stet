@@ -7,7 +7,7 @@ pub type TimeUnit = instants.TimeUnit
 pub data ScrubbedJson { snapshot: Text, table: JsonTable }
 
 // What a JSON snapshot's placeholders replaced.
-pub type JsonTable { fields: Table<values.Spelling, values.Time>, ignored: snapshots.Ignored }
+pub type JsonTable { fields: Table<values.Spelling, values.Time>, ignored: ignoring.IgnoredValues }
 
 // Returns the document's snapshot, as sorted and indented JSON text, and its table. It replaces the
 // strings and numbers in the members that `ids` and `times` name, and every UUID elsewhere. In a
@@ -28,7 +28,7 @@ pub fn scrub_json(
   document = reader.read(parsed.root())
   scrubbed = Scrubber<values.Spelling, values.Time>.scrub_by(
     document,
-    (value, edit visit) => snapshots.write(value, not ignored.is_empty(), edit visit),
+    (value, edit visit) => snapshots.write(value, edit visit, ignoring.Collector.new(ignored)),
     spelling => spelling.as_identifier(),
     field => field.instant,
   ) catch _ {
@@ -61,7 +61,7 @@ pub fn JsonTable.restore(self, snapshot: Str) -> Text fails WrongTable | JsonErr
   halves.show(
     @fields.restore(
       parsed.root(),
-      (root, edit visit) => originals.write(root, @ignored, edit visit),
+      (root, edit visit) => originals.write(root, edit visit, @ignored.cursor()),
     )
   )
 }

@@ -106,5 +106,3 @@ pub proof fn escaped_string_reads_back(text: Str) {
   claim escaped != "<ignored>"
   claim (unescape_whole(:string, escaped) else escaped) == text
 }
-
-pub const ignored = "<ignored>"

@@ -3,57 +3,51 @@
 import json { Encoder, Member, Node }
 import ../scrub { Number, Restorer, WrongTable }
 import ./escapes { Kind }
+import ./ignoring { Cursor }
 import ./parsing { JsonError, path_to }
-import ./places { Place }
-import ./snapshots { Ignored }
 import ./values { Spelling, Time }
 
-// Counts the ignored values that are still to be put back.
-type Pending { has_names: Bool, count: Size }
-
-pub fn write(snapshot: Node, ignored: Ignored, edit visit: Restorer<Spelling, Time>) -> Text
+pub fn write(snapshot: Node, edit visit: Restorer<Spelling, Time>, take ignored: Cursor) -> Text
     fails WrongTable | JsonError {
   var out = Encoder.new()
-  var pending = Pending { has_names: ignored.has_names, count: ignored.count }
-  write_value(snapshot, ignored.root, edit visit, edit pending, edit out)
-  if pending.count > 0 { fail WrongTable {} }
+  write_value(snapshot, edit visit, edit ignored, edit out)
+  ignored.finish()
   out.finish()
 }
 
 fn write_value(
   node: Node,
-  place: Place,
   edit visit: Restorer<Spelling, Time>,
-  edit pending: Pending,
+  edit ignored: Cursor,
   edit out: Encoder,
 ) {
   // allow(may-not-terminate): each call goes a level down, and `parse` limits the levels.
   match node.value() {
     :null | :bool(_) | :number(_) => out.add_json(node)
-    :text(text) if not pending.has_names => out.add_text(restore_text(text, edit visit))
-    :text(text) if text == escapes.ignored => add_literal(pending.take_from(place), edit out)
-    :text(text) =>
-      out.add_text(restore_text(escapes.unescape_whole(:string, text) else text, edit visit))
+    :text(text) => if ignored.original_of(text) is some(original) {
+      add_literal(original, edit out)
+    } else {
+      out.add_text(restore_text(text, edit visit))
+    }
     :list(items) => {
-      var branches = place.by_position()
       out.open_list()
       for position, item in items {
-        inner = branches.follow(step => step == position)
-        write_value(item, inner, edit visit, edit pending, edit out)
+        var inner = ignored.enter_item(position)
+        write_value(item, edit visit, edit inner, edit out)
+        ignored.leave(inner)
       }
 
       out.close_list()
     }
-    :object(members) => write_object(members.list(), place, edit visit, edit pending, edit out)
+    :object(members) => write_object(members.list(), edit visit, edit ignored, edit out)
     :missing | :raw => panic("the whole snapshot was parsed")
   }
 }
 
 fn write_object(
   members: [Member],
-  place: Place,
   edit visit: Restorer<Spelling, Time>,
-  edit pending: Pending,
+  edit ignored: Cursor,
   edit out: Encoder,
 ) {
   digits = lone_number(members)
@@ -62,7 +56,7 @@ fn write_object(
     return add_literal(number, edit out)
   }
 
-  var names = Set<Text>(), branches = place.by_name()
+  var names = Set<Text>()
   out.open_object()
   for member in members {
     name = if digits is not none
@@ -75,17 +69,12 @@ fn write_object(
     if names.has(name) { fail JsonError.repeated_name(path_to(member.value)) }
     out.add_name(name)
     names.add(name)
-    inner = branches.follow(step => step == member.name)
-    write_value(member.value, inner, edit visit, edit pending, edit out)
+    var inner = ignored.enter_member(member.name)
+    write_value(member.value, edit visit, edit inner, edit out)
+    ignored.leave(inner)
   }
 
   out.close_object()
-}
-
-fn Pending.take_from(edit self, place: Place) -> Text {
-  :value(original) = place else fail WrongTable {}
-  @count -= 1
-  original
 }
 
 // Writes what's JSON text already.
