@@ -29,7 +29,7 @@ pub fn scrub_json(
   scrubbed = Scrubber<values.Spelling, values.Time>.scrub_by(
     document,
     (value, edit visit) => snapshots.write(value, edit visit, ignoring.Collector.new(ignored)),
-    spelling => spelling.as_identifier(),
+    spelling => identifiers.key_of(spelling.text),
     field => field.instant,
   ) catch _ {
     panic("the walk is steady, and an instant is never a NaN")

@@ -7,6 +7,7 @@ part json_text
 
 import json { Json }
 import ./documents/halves
+import ./documents/identifiers
 import ./documents/ignoring
 import ./documents/instants
 import ./documents/originals

@@ -2,6 +2,7 @@
 
 import ../scrub { Scrubber }
 import ./escapes { Kind }
+import ./identifiers
 import ./ignoring { Collector, IgnoredValues }
 import ./layout { Layout }
 import ./uuids
@@ -67,7 +68,7 @@ fn write_value(
 
 fn scrub_text(text: Str, edit visit: Scrubber<Spelling, Time>) -> Text {
   uuids.replace_each(escapes.escape(text), found => {
-    if values.is_unset(found) { found } else { visit.id(Spelling { text: found }).text() }
+    if identifiers.is_unset(found) { found } else { visit.id(Spelling { text: found }).text() }
   })
 }
 

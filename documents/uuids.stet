@@ -91,24 +91,4 @@ pub fn replace_each(text: Str, replacement: fn(Str) -> Text) -> Text {
   replaced
 }
 
-// A text sorts as if each UUID were all zeros, and then by which of them really are. What's zeroed
-// is a UUID too, so texts that tie on `zeroed` have theirs at the same positions.
-pub data SortKey {
-  zeroed: Text,
-  unset: List<Size> = [],  // Which of its UUIDs were all zeros already, counting from 0.
-}
-
-pub fn sort_key(text: Str) -> SortKey {
-  var unset = List<Size>(), count = 0
-  zeroed = replace_each(text, found => {
-    if found == zeros { unset.push(count) }
-    count += 1
-    zeros
-  })
-
-  SortKey { zeroed, unset }
-}
-
-pub const placeholder_key = SortKey { zeroed: zeros }
-
 pub fn lowered(text: Str) -> Text { replace_each(text, found => found.lower_ascii()) }

@@ -26,7 +26,4 @@ test "one wrong or missing character spoils a UUID" {
 }
 
 expect is_uuid(a) and not is_uuid("{a} ")
-expect sort_key("/A/{a}").zeroed == "/A/00000000-0000-0000-0000-000000000000"
-expect sort_key("{zeros}/{a}/x{zeros}/{zeros}").unset == [0, 2]
-expect sort_key(a) == placeholder_key
 expect lowered("/A/{a.upper_ascii()}") == "/A/{a}"

@@ -3,26 +3,14 @@
 
 import json { Members, Node }
 import ./halves
+import ./identifiers
 import ./instants { Instant, TimeUnit }
 import ./parsing { JsonError, path_to }
-import ./uuids { SortKey }
+import ./sorting { SortKey }
+import ./uuids
 
 // A volatile field as it was written: a string's contents, or a number's digits.
 pub data Spelling { text: Text, is_number: Bool = false }
-
-// Two identifiers are the same if this is.
-pub fn Spelling.as_identifier(self) -> Text {
-  if uuids.is_uuid(@text) { @text.lower_ascii() } else { @text }
-}
-
-// A service sends these for an identifier that it never filled in, so they're ordinary data.
-pub fn is_unset(text: Str) -> Bool { text.is_empty() or text == uuids.zeros }
-
-// Whether a string in a listed member is one identifier. If it has a UUID and more, then just the
-// UUID is, so that it matches the same UUID anywhere else.
-fn is_one_identifier(text: Str) -> Bool {
-  not is_unset(text) and (uuids.is_uuid(text) or not uuids.has_uuid(text))
-}
 
 pub data Time { spelling: Spelling, instant: Instant }
 
@@ -85,8 +73,8 @@ fn Reader.read_as(self, role: Role, node: Node, edit seen: TimesSeen) -> Value f
     (:number(digits), :id) => :id(Spelling { text: digits, is_number: true })
     (:number(digits), :time) =>
       :time(@read_time(Spelling { text: digits, is_number: true }, node, edit seen))
-    (:text(text), :id) if is_one_identifier(text) => :id(Spelling { text })
-    (:text(text), :ordinary | :id) => :text(Passage { text, key: uuids.sort_key(text) })
+    (:text(text), :id) if identifiers.is_whole(text) => :id(Spelling { text })
+    (:text(text), :ordinary | :id) => :text(Passage { text, key: sorting.key_of(text) })
     (:text(text), :time) => :time(@read_time(Spelling { text }, node, edit seen))
     (:list(items), _) => :list(items.map(item => @read_as(role, item, edit seen)))
     (:object(members), _) => :object(@read_members(members, edit seen))
@@ -136,69 +124,11 @@ fn Reader.read_members(self, given: Members, edit seen: TimesSeen) -> List<Membe
 
     names[lowered] = name
     members.push(Member {
-      name: Passage { text: name, key: uuids.sort_key(name) },
+      name: Passage { text: name, key: sorting.key_of(name) },
       value: @read_as(@roles.get(name) else :ordinary, member.value, edit seen),
     })
   }
 
-  // The sort is stable, so members that tie keep their given order.
-  members.sort_with((a, b) => compare_members(a, b) < 0)
+  sorting.sort(edit members)
   members
-}
-
-// These return a number below, at or above 0, and stop at the first difference. They look at all
-// that a snapshot shows, apart from its placeholders' numbers, and at nothing that it doesn't.
-
-fn compare_members(a: Member, b: Member) -> Int {
-  by_name = compare_keys(a.name.key, b.name.key)
-  if by_name != 0 { by_name } else { compare(a.value, b.value) }
-}
-
-fn compare(a: Value, b: Value) -> Int {
-  match (a, b) {
-    (:keyword(x), :keyword(y)) | (:number(x), :number(y)) => compare_texts(x, y)
-    (:text(x), :text(y)) => compare_keys(x.key, y.key)
-    (:list(xs), :list(ys)) => compare_lists(xs, ys, compare)
-    (:object(xs), :object(ys)) => compare_lists(xs, ys, compare_members)
-
-    // A string that's one identifier is shown as a lone UUID is, and so it sorts as one.
-    (:text(x), :id(y)) if not y.is_number => compare_keys(x.key, uuids.placeholder_key)
-    (:id(x), :text(y)) if not x.is_number => compare_keys(uuids.placeholder_key, y.key)
-    else => kind_order(a) - kind_order(b)
-  }
-}
-
-fn kind_order(value: Value) -> Int {
-  match value {
-    :keyword(_) => 0
-    :number(_) => 1
-    :id(spelling) => if spelling.is_number { 2 } else { 3 }
-    :text(_) => 3
-    :time(time) => if time.spelling.is_number { 4 } else { 5 }
-    :list(_) => 6
-    :object(_) => 7
-    :ignored(_) => 8
-  }
-}
-
-fn compare_lists<T>(a: [T], b: [T], compare_items: fn(T, T) -> Int) -> Int {
-  for at in 0..min(a.size, b.size) {
-    order = compare_items(a[at], b[at])
-    if order != 0 { return order }
-  }
-
-  a.size - b.size
-}
-
-fn compare_keys(a: SortKey, b: SortKey) -> Int {
-  by_text = compare_texts(a.zeroed, b.zeroed)
-  if by_text != 0 { return by_text }
-
-  // The first to have zeros where the other has a placeholder goes first, so a longer list does.
-  compare_lists(b.unset, a.unset, (in_b, in_a) => in_a - in_b)
-}
-
-// UTF-8's bytes sort as its code points do.
-fn compare_texts(a: Str, b: Str) -> Int {
-  if a == b { 0 } else if a < b { -1 } else { 1 }
 }

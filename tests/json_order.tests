@@ -1,4 +1,4 @@
-// Checks the order of members whose names tie. documents/ has the tests of the sort itself.
+// Checks the order of members whose names tie. documents/sorting.tests has the finer points.
 import ./responses { snapshot_of, with_uuids }
 
 test "an object keyed by UUIDs is sorted by its ordinary data" {

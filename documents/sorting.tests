@@ -1,9 +1,15 @@
+import ./parsing
+
 const a = "3f2b8c1e-9a4d-4e7b-8c21-5d6f7a8b9c0d"
 const b = "07bc5e92-1c3a-4f60-b7d4-2e8a91c0f5d3"
 
+expect key_of("/A/{a}").zeroed == "/A/00000000-0000-0000-0000-000000000000"
+expect key_of("{uuids.zeros}/{a}/x{uuids.zeros}/{uuids.zeros}").unset == [0, 2]
+expect key_of(a) == whole_identifier_key
+
 fn sorted_names(object: Str) -> List<Text> {
   document = parsing.parse(object, parsing.max_depth)
-  value = Reader.new(["id"], ["at"], ["ms"], :seconds).read(document.root())
+  value = values.Reader.new(["id"], ["at"], ["ms"], :seconds).read(document.root())
   :object(members) = value else panic("it's an object")
   members.map(member => copy member.name.text)
 }
@@ -17,7 +23,7 @@ test "names are sorted by code point, with each UUID as all zeros" {
 fn keyed(first: Str, second: Str) -> Text { "\{\"{a}\":{first},\"{b}\":{second}}" }
 
 test "members that tie are sorted by the ordinary data in their values" {
-  values: List<Text> = [
+  ascending: List<Text> = [
     "false",
     "null",
     "1",
@@ -45,8 +51,8 @@ test "members that tie are sorted by the ordinary data in their values" {
     `{"ms":9,"n":1}`,
     `{"ms":1,"n":2}`,
   ]
-  for i, later in values {
-    for earlier in values[..i] {
+  for i, later in ascending {
+    for earlier in ascending[..i] {
       expect sorted_names(keyed(earlier, later)) == [a, b]
       expect sorted_names(keyed(later, earlier)) == [b, a]
     }
