@@ -23,9 +23,9 @@ pub fn scrub_json(
   time_unit: TimeUnit = :seconds,
   ignored: [Text] = [],
 ) -> ScrubbedJson fails JsonError {
-  reader = values.Reader.new(ids, times, ignored, time_unit)
+  roles = names.Roles.new(ids, times, ignored)
   parsed = parsing.parse(text, parsing.max_depth)
-  document = reader.read(parsed.root())
+  document = reading.read_document(parsed.root(), roles, time_unit)
   scrubbed = Scrubber<values.Spelling, values.Time>.scrub_by(
     document,
     (value, edit visit) => snapshots.write(value, edit visit, ignoring.Collector.new(ignored)),

@@ -10,8 +10,10 @@ import ./documents/halves
 import ./documents/identifiers
 import ./documents/ignoring
 import ./documents/instants
+import ./documents/names
 import ./documents/originals
 import ./documents/parsing
+import ./documents/reading
 import ./documents/snapshots
 import ./documents/values
 import ./numbering

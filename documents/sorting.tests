@@ -1,4 +1,6 @@
+import ./names { Roles }
 import ./parsing
+import ./reading
 
 const a = "3f2b8c1e-9a4d-4e7b-8c21-5d6f7a8b9c0d"
 const b = "07bc5e92-1c3a-4f60-b7d4-2e8a91c0f5d3"
@@ -9,7 +11,7 @@ expect key_of(a) == whole_identifier_key
 
 fn sorted_names(object: Str) -> List<Text> {
   document = parsing.parse(object, parsing.max_depth)
-  value = values.Reader.new(["id"], ["at"], ["ms"], :seconds).read(document.root())
+  value = reading.read_document(document.root(), Roles.new(["id"], ["at"], ["ms"]), :seconds)
   :object(members) = value else panic("it's an object")
   members.map(member => copy member.name.text)
 }
