@@ -9,6 +9,7 @@ part laws/numbers   // Which identifiers, and which times, get the same numbers.
 
 // These hold the types, walks and lemmas that the laws need, and promise nothing themselves.
 part laws/support/events, laws/support/numbering_lemmas
+part laws/support/jobs, laws/support/job_walks, laws/support/tree_lemmas
 
 import ./numbering {
   by_first_appearance, by_rank, counts_up, has_no_gaps, keeps_order, keeps_repeats,

@@ -109,7 +109,7 @@ pub data Scrubbed<Id: Copy + Owned, Time: Copy + Owned, Snapshot> {
 
 // The visitor that turns identifiers and times into placeholders. It's unique because the fields
 // that a walk gave to a copy would go unrecorded. Here and below, what's `internal` is so that
-// proved.stet can describe it.
+// the proofs in laws/ can describe it.
 pub unique type Scrubber<Id: Copy + Owned, Time: Copy + Owned> {
   internal ids: Pass<Id>,
   internal times: Pass<Time>,
