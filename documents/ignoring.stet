@@ -23,7 +23,7 @@ type Branch { step: Step, place: Place }
 pub type Step = item(position: Int) | member(name: Text)
 
 // Collects the ignored values at or below one place, as a snapshot is written.
-pub type Collector { meaning: Meaning, found: Place = :branches([]) }
+pub type Collector { meaning: Meaning, found: Place? = none }
 
 pub fn Collector.new(names_to_ignore: [Text]) -> Collector {
   Collector { meaning: if names_to_ignore.is_empty() { :ordinary_data } else { :placeholder } }
@@ -31,7 +31,7 @@ pub fn Collector.new(names_to_ignore: [Text]) -> Collector {
 
 // Keeps the ignored value that's at this place, and returns the string to show for it.
 pub fn Collector.hide(edit self, original: Str) -> Str {
-  @found = :value(original)
+  @found = Place.value(original)
   placeholder
 }
 
@@ -44,13 +44,17 @@ pub fn Collector.escape(self, take text: Text) -> Text {
 pub fn Collector.enter(self) -> Collector { Collector { meaning: @meaning } }
 
 pub fn Collector.leave(edit self, take step: Step, take inner: Collector) {
-  if inner.found is :branches(below) and below.is_empty() { return }
-  :branches(branches) = edit @found else panic("a walk doesn't enter an ignored value")
-  branches.push(Branch { step, place: take inner.found })
+  place = (take inner.found) else return
+  branch = Branch { step, place }
+  if edit @found is some(:branches(branches)) {
+    branches.push(branch)
+  } else {
+    @found = Place.branches([branch])
+  }
 }
 
 pub fn Collector.finish(take self) -> IgnoredValues {
-  IgnoredValues { meaning: @meaning, root: @found }
+  IgnoredValues { meaning: @meaning, root: @found else :branches([]) }
 }
 
 // Holds the ignored values that are still to be put back at or below one place.

@@ -29,8 +29,10 @@ pub fn key_of(text: Str) -> SortKey {
 // A string that's one whole identifier is shown as a lone UUID is, and so it has the same key.
 const whole_identifier_key = SortKey { zeroed: uuids.zeros }
 
-fn key_of_string(value: Value) -> read SortKey {
-  if value is :text(passage) { passage.key } else { whole_identifier_key }
+// Returns the key of a value whose kind is `:string`.
+fn string_key(value: Value) -> read SortKey? {
+  if value is :text(passage) { return passage.key }
+  if kind_of(value) == :string { whole_identifier_key } else { none }
 }
 
 // What a value looks like in a snapshot, in the order that different kinds are sorted.
@@ -67,16 +69,12 @@ fn compare_members(a: Member, b: Member) -> Int {
 }
 
 fn compare(a: Value, b: Value) -> Int {
-  kind = kind_of(a)
-  by_kind = Int(kind) - Int(kind_of(b))
-  if by_kind != 0 { return by_kind }
-  if kind == :string { return compare_keys(key_of_string(a), key_of_string(b)) }
-
   match (a, b) {
     (:keyword(x), :keyword(y)) | (:number(x), :number(y)) => compare_texts(x, y)
     (:list(xs), :list(ys)) => compare_lists(xs, ys, compare)
     (:object(xs), :object(ys)) => compare_lists(xs, ys, compare_members)
-    else => 0  // The other kinds are nothing but a placeholder.
+    _ if string_key(a) is some(x) and string_key(b) is some(y) => compare_keys(x, y)
+    else => Int(kind_of(a)) - Int(kind_of(b))
   }
 }
 
