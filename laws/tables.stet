@@ -19,23 +19,6 @@ pub fn snapshot_and_identifiers(plan: Plan) -> (PlanSnapshot, Map<IdPlaceholder,
   (scrubbed.snapshot, legend)
 }
 
-proof fn first_spelling_has_the_key(
-  names: [Name],
-  ids: [IdPlaceholder],
-  legend: Map<IdPlaceholder, Name>,
-) {
-  require keeps_repeats(names.map(name => name.key), ids.map(id => id.number))
-  require every i, id in ids { ids[..i].has(id) or legend.get(id) == names[i] }
-  claim every i, id in ids { legend.get(id)?.key == names[i].key }
-
-  // Every field has the same key as the first with its placeholder.
-  prove every i, id in ids { legend.get(id)?.key == names[i].key } by {
-    if ids.find(id) is some(first) {
-      prove legend.get(id) == names[first]  // The first is the one that the legend shows.
-    }
-  }
-}
-
 // The same goes for `timestamps()`.
 pub fn snapshot_and_timestamps(plan: Plan) -> (PlanSnapshot, Map<TimePlaceholder, Stamp>) {
   spec times = times_in(result.0)

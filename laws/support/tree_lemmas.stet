@@ -1,4 +1,4 @@
-// Lemmas for laws/trees.stet. In them, x is what a was scrubbed to, and y is what b was.
+// Lemmas for the laws about trees. In them, x is what a was scrubbed to, and y is what b was.
 part of proved
 
 proof fn renaming_fixes_ids(a: [Name], x: [IdPlaceholder], b: [Name], y: [IdPlaceholder]) {
@@ -85,4 +85,21 @@ proof fn fields_fix_steps<Id: Owned, Time: Owned>(a: [Job<Id, Time>], b: [Job<Id
 proof fn shares_ordinary_data(a: Plan, b: Plan, x: PlanSnapshot) {
   require same_ordinary_data(a, x), same_ordinary_data(b, x)
   claim same_ordinary_data(a, b)
+}
+
+proof fn first_spelling_has_the_key(
+  names: [Name],
+  ids: [IdPlaceholder],
+  legend: Map<IdPlaceholder, Name>,
+) {
+  require keeps_repeats(names.map(name => name.key), ids.map(id => id.number))
+  require every i, id in ids { ids[..i].has(id) or legend.get(id) == names[i] }
+  claim every i, id in ids { legend.get(id)?.key == names[i].key }
+
+  // Every field has the same key as the first with its placeholder.
+  prove every i, id in ids { legend.get(id)?.key == names[i].key } by {
+    if ids.find(id) is some(first) {
+      prove legend.get(id) == names[first]  // The first is the one that the legend shows.
+    }
+  }
 }
