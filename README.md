@@ -76,7 +76,7 @@ test "a reply belongs to its thread, and comes after it" {
 Your walk has to keep the rest of your data, and visit the fields in an order that doesn't depend on the identifiers and times. The package can't check either of those. For a whole program that scrubs UUIDs and clock times, see demo/main.stet.
 
 ## What's proved and what's only tested
-### Proved for typed values
+### Proved for values with a walk
 The package can't prove anything about your walk, so its real calls are proved with walks of its own. proved.stet says where to find each promise. They cover these two kinds of value, at any size:
 - A **list** of events goes through `scrub`. Each event has a Text identifier, an Int time and a note.
 - A **tree** of jobs that refer to each other goes through `scrub_by`, which compares fields by keys that you choose. Each identifier may have any Text as its key, and each time any Int.
@@ -87,7 +87,7 @@ These promises are proved for both:
 - No value is refused, and the table restores it exactly, with each field's own spelling.
 
 These are proved for just one kind of value:
-- For the list, passing the right fields as `listed` gives the same snapshot, and the walk sees only their true repeats and order. Any other fields are refused, after the walk has run.
+- For the list, listing the right fields yourself (see "Writing a walk") gives the same snapshot, and the walk sees only their true repeats and order. Any other fields are refused, after the walk has run.
 - For the tree, `identifiers()` and `timestamps()` list exactly the snapshot's placeholders, from 1 up, each with the first spelling that it replaced.
 - For the tree, `restore` fails exactly when the walk doesn't meet the table's placeholders in the same order. Otherwise it keeps the snapshot's ordinary data, and fills in the table's fields.
 - For the tree, a walk that visits other fields on its second run is refused exactly when their keys differ in number, contents or order.
@@ -118,7 +118,7 @@ A scrub checks that no time is a NaN. It also checks that your walk visits the f
 | `table.identifiers()`, `table.timestamps()` | Build a Map from each placeholder to the text that it first replaced. |
 
 ### What's replaced
-- A string or a number in a listed member is replaced as one whole field, and so is each item of an array there. Names match exactly, at any depth. Null, true and false stay, and an object is searched as usual.
+- A member is *listed* if `ids` or `times` names it. Apart from the cases below, its string or number is replaced as one whole field, and so is each item of an array there. Names match exactly, at any depth. Null, true and false stay, and an object is searched as usual.
 - Every UUID in any other string, or in a member name, is replaced too. A UUID is 8-4-4-4-12 hex digits, with no ASCII letter or digit touching either end. A percent sign and two hex digits just before it, as in `%2F`, don't count as touching it. Nothing is decoded.
 - A listed identifier that contains a UUID is scrubbed as an unlisted string is, as in `"order-<id 1>"`. The UUID is the identifier, and the text around it is ordinary data.
 - An empty string and the all-zero UUID aren't identifiers. They stay as ordinary data and take no number, so an identifier that was never set shows.
@@ -176,7 +176,7 @@ Scrubbing 100,000 records takes about a third of a second, which is 2 to 5 times
 |-|-|
 | `Scrubber<Id, Time>.scrub(value, walk)` | Returns a `snapshot` and its `table`, using the types' own `==` and `<`. It fails with `:unordered_time` for a NaN. |
 | `Scrubber<Id, Time>.scrub_by(value, walk, id_key, time_key)` | Does the same with your own equality and order, given as keys. For example, `name => name.lower_ascii()` ignores case, and parsing a time's text ranks it by instant. |
-| `listed: Fields { ids, times }` | An optional last argument of either, in which you list the fields yourself. The walk then runs just once (see "Writing a walk"). |
+| `listed: Fields { ids, times }` | Lets you list the fields yourself, as an optional last argument of either call. The walk then runs just once (see "Writing a walk"). |
 | `table.restore(snapshot, walk)` | Returns the original, with each field spelled as it was. It fails with `WrongTable` unless the walk meets the table's placeholders, in the same order. |
 | `table.identifiers()`, `table.timestamps()` | Build a Map from each placeholder to what it stands for, to help explain a failed test. |
 | `id(n)`, `time(n)` | Make placeholders, for the snapshot that you expect. |
